@@ -1,0 +1,24 @@
+# Notes
+
+## Open questions about the spec
+- **When does the drift begin?** The drifting average assumes that the filler has drifted before the
+  first reading, with no history behind it (the usual "zero-state" run length). A drift that begins
+  in the middle of a run can meet a pattern that's already half complete, and is caught a little
+  sooner.
+- **Which patterns are there?** The spec's one example is "two of three readings running low", so
+  every rule is "at least K of the last N readings are in these bands". Rules about order, such as
+  "six in a row rising", can't be written.
+- **Does a rule wait for a full window?** No. "2 of 3" fires on the second reading if both are low,
+  since no third reading could undo that.
+- **What is the false alarm limit?** It's the least average number of readings that a healthy filler
+  has to run for until a stop. A set whose average is exactly the limit meets it.
+- **What if the only sets that meet the limit never catch the drift?** Then none is recommended.
+
+## Rules that must always hold
+1. Replaying a weight log stops at exactly the first reading that completes a pattern.
+2. Rules that fire on the same reading cause one stop.
+3. The averages describe the rules that I wrote: whatever the readings, the chain stops when the
+   rules do, before and after its histories are merged.
+4. The averages are exact. They're rounded only to be printed, and never to be compared.
+5. The recommended set meets my false alarm limit, and no set that meets it catches the drift faster.
+6. A plan with a mistake in it, such as chances that don't add up to 1, is refused and not guessed at.

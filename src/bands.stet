@@ -4,7 +4,8 @@
 // In whatever unit the scale uses. It may be negative, as a difference from the target is.
 pub type Weight = Decimal(9)
 
-pub type Chance = Decimal(18) where 0 <= it <= 1
+pub type Proportion = Decimal(18)
+pub type Chance = Proportion where 0 <= it <= 1
 
 // Where a band ends. It begins where the band before it ends.
 pub type Top = below(Weight) | up_to(Weight) | open

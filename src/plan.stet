@@ -1,0 +1,199 @@
+// Reads the quality manager's plan: bands, rules, candidate rule sets and the false alarm limit.
+// README.md describes the format.
+import ./bands { Band, Chance, Proportion, Top, Weight }
+import ./rules { Rule }
+
+pub data RuleSet { name: Text, rules: List<Rule> }
+
+pub type Readings = Decimal(9)
+
+// The fewest readings that a healthy filler may average until a stop.
+pub type Limit = Readings where it >= 1
+
+pub data Plan { bands: List<Band>, sets: List<RuleSet>, limit: Limit }
+
+// `line` is none if the mistake is in the plan as a whole.
+pub data Mistake { line: Int? = none, message: Text }
+
+// A chance as it's written, where `rest` is whatever the other bands leave.
+type Share = given(Chance) | rest
+
+// One filler's chances, for the bands that have been read so far.
+type Column { filler: Text, shares: List<Share> = [], total: Chance = 0 }
+
+// What the lines so far have said.
+type Draft {
+  band_names: List<Text> = [],
+  tops: List<Top> = [],
+  healthy: Column = Column { filler: "healthy" },
+  drifting: Column = Column { filler: "drifting" },
+  rules: List<Rule> = [],
+  sets: List<RuleSet> = [],
+  limit: Limit? = none,
+}
+
+fn mistake(take message: Text) -> Mistake { Mistake { message } }
+
+// Returns the part of a line that's before any comment.
+pub fn without_comment(line: Str) -> Str { line.cut('#').0.trim() }
+
+pub fn parse(text: Str) -> Plan {
+  var draft = Draft {}
+  for index, line in text.trim_prefix("\u{feff}").lines() {
+    draft.add_line(without_comment(line)) catch e { fail Mistake { ..e, line: index + 1 } }
+  }
+
+  draft.finish()
+}
+
+// A line is `limit NUMBER`, or else `KIND NAME: WORDS`.
+fn Draft.add_line(edit self, line: Str) {
+  if line.is_empty() { return }
+  (head, body) = line.cut(':')
+  words = (body else "").words().list()
+  match head.words().list() {
+    ["band", name] if body is not none => @add_band(name, words)
+    ["rule", name] if body is not none => @add_rule(name, words)
+    ["set", name] if body is not none => @add_set(name, words)
+    ["limit", number] if body is none => @set_limit(number)
+    else => fail mistake("expected `band NAME: …`, `rule NAME: …`, `set NAME: …` or `limit NUMBER`")
+  }
+}
+
+fn Draft.add_band(edit self, name: Str, words: [Str]) {
+  check_new_name("band", name, @band_names)
+  (top, chances) = match words {
+    ["below", edge, ..] => (Top.below(parse_edge(edge)), words[2..])
+    ["up", "to", edge, ..] => (Top.up_to(parse_edge(edge)), words[3..])
+    ["heavier", ..] => (Top.open, words[1..])
+    else => fail mistake("a band begins with `below WEIGHT`, `up to WEIGHT` or `heavier`")
+  }
+
+  ["healthy", healthy, "drifting", drifting] =
+    chances else fail mistake("a band ends with `healthy CHANCE drifting CHANCE`")
+  if @tops.last() is some(previous) and not previous.is_under(top) {
+    fail mistake("band {name} has to be heavier than the band before it")
+  }
+
+  @healthy.add(parse_share(healthy))
+  @drifting.add(parse_share(drifting))
+  @band_names.push(name)
+  @tops.push(top)
+}
+
+fn Draft.add_rule(edit self, name: Str, words: [Str]) {
+  check_new_name("rule", name, @rules.map(rule => rule.name))
+  (needed, window, band_names) = match words {
+    [count, "in", "a", "row", "in", ..] => (parse_count(count), parse_count(count), words[5..])
+    [count, "of", last, "in", ..] => (parse_count(count), parse_count(last), words[4..])
+    else => fail mistake("a rule is `K of N in BANDS` or `N in a row in BANDS`")
+  }
+
+  if needed > window { fail mistake("{needed} of {window} can never happen") }
+  @rules.push(Rule { name, needed, window, bands: look_up("band", band_names, @band_names) })
+}
+
+fn Draft.add_set(edit self, name: Str, rule_names: [Str]) {
+  check_new_name("set", name, @sets.map(set => set.name))
+  positions = look_up("rule", rule_names, @rules.map(rule => rule.name))
+  @sets.push(RuleSet { name, rules: positions.map(at => @rules[at]) })
+}
+
+fn Draft.set_limit(edit self, number: Str) {
+  if @limit is not none { fail mistake("there's already a limit") }
+  @limit = read_limit(number) else fail mistake(
+    "{number} isn't a limit: write an average number of readings, from 1 to 9 billion"
+  )
+}
+
+fn Draft.finish(self) -> Plan {
+  if @tops.last() is not some(:open) {
+    fail mistake("the last band has to be `heavier`, so that every weight has a band")
+  }
+
+  healthy = @healthy.chances()
+  drifting = @drifting.chances()
+  if @sets.is_empty() { fail mistake("there's no `set` of rules") }
+  limit = @limit else fail mistake("there's no false alarm `limit`")
+  bands = List.filled_by(@tops.size, at => {
+    Band { name: @band_names[at], top: @tops[at], healthy: healthy[at], drifting: drifting[at] }
+  })
+
+  Plan { bands, sets: @sets, limit }
+}
+
+fn Column.add(edit self, share: Share) {
+  match share {
+    :given(chance) => {
+      total = @total + chance
+      @total = Chance.of(total)
+        else fail mistake("the {@filler} chances so far add up to {plain(total)}, which is over 1")
+    }
+    :rest => if @shares.has(:rest) { fail mistake("only one {@filler} chance can be `rest`") }
+  }
+
+  @shares.push(share)
+}
+
+fn Column.chances(self) -> List<Chance> {
+  if @total != 1 and not @shares.has(:rest) {
+    fail mistake(
+      "the {@filler} chances add up to {plain(@total)} and not 1. If that's from rounding, write "
+        + "`rest` for the largest"
+    )
+  }
+
+  @shares.map(share => if share is :given(chance) { chance } else { 1 - @total })
+}
+
+fn plain(number: Proportion) -> Text { number.text().without_trailing_zeros() }
+
+fn check_new_name(kind: Str, name: Str, taken: [Text]) {
+  if name.char_list().any(c => c.is_unsafe_to_print()) {
+    fail mistake("a name can't have a control character in it")
+  }
+
+  if taken.any(other => other == name) { fail mistake("there's already a {kind} named {name}") }
+}
+
+// Returns the position of each name among those that are known.
+fn look_up(kind: Str, names: [Str], known: [Text]) -> List<Int> {
+  if names.is_empty() { fail mistake("name at least one {kind}") }
+  var positions = List<Int>()
+  for name in names {
+    at = known.find_where(other => other == name)
+      else fail mistake("no {kind} named {name} is defined above this line")
+    if positions.has(at) { fail mistake("{kind} {name} is listed twice") }
+    positions.push(at)
+  }
+
+  positions
+}
+
+fn parse_edge(word: Str) -> Weight {
+  Weight.read(word) else fail mistake("{word} isn't a weight with at most 9 decimal places")
+}
+
+fn parse_count(word: Str) -> Int {
+  if word.to_int() is some(count) and count >= 1 { return count }
+  fail mistake("{word} isn't a number of readings, which is a whole number from 1 up")
+}
+
+fn parse_share(word: Str) -> Share {
+  if word == "rest" { return :rest }
+  :given(
+    read_chance(word) else fail mistake(
+      "{word} isn't a chance: write 0 to 1 with at most 18 decimal places, 0% to 100%, or `rest`"
+    )
+  )
+}
+
+fn read_limit(word: Str) -> Limit? { Limit.of(try Readings.read(word)) }
+
+// With two places fewer than a Chance, a percentage has the same units.
+type Percent = Decimal(16)
+
+fn read_chance(word: Str) -> Chance? {
+  digits = word.strip_suffix("%") else return Chance.of(try Proportion.read(word))
+  Chance.of(Proportion.units((try Percent.read(digits)).units))
+}

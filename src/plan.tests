@@ -1,0 +1,98 @@
+const sample = """
+  # Peas
+  band low:  below 398.5  healthy 10%   drifting 0.5
+  band fine: up to 402    healthy rest  drifting 4.5e-1  # on target
+  band high: heavier      healthy 0.15  drifting 5%
+
+  rule two_low: 2 of 3 in low
+  rule off_target: 4 in a row in high low
+  set both: off_target two_low
+  limit 20.5
+  """
+
+// Returns the mistake in the sample after one replacement, with its line if it has one.
+fn mistake_with(from: Str, to: Str) -> Text {
+  _ = parse(sample.replace(from, to)) catch e {
+    return if e.line is some(line) { "{line}: {e.message}" } else { e.message }
+  }
+
+  "accepted"
+}
+
+test "reads every kind of line" {
+  plan = parse(sample)
+  expect plan.bands == [
+    Band { name: "low", top: :below(398.5), healthy: 0.1, drifting: 0.5 },
+    Band { name: "fine", top: :up_to(402), healthy: 0.75, drifting: 0.45 },
+    Band { name: "high", top: :open, healthy: 0.15, drifting: 0.05 },
+  ]
+  off_target = Rule { name: "off_target", needed: 4, window: 4, bands: [2, 0] }
+  two_low = Rule { name: "two_low", needed: 2, window: 3, bands: [0] }
+  expect plan.sets == [RuleSet { name: "both", rules: [off_target, two_low] }]
+  expect plan.limit == 20.5
+}
+
+test "reads a plan that was saved on Windows" {
+  expect parse("\u{feff}" + sample.replace("\n", "\r\n")) == parse(sample)
+}
+
+test "chances have to add up to exactly 1" {
+  expect mistake_with("rest", "0.75") == "accepted"
+  expect mistake_with("rest", "0.749999999999999999")
+    .starts_with("the healthy chances add up to 0.999999999999999999 and not 1.")
+  expect mistake_with("drifting 5%", "drifting 4%")
+    .starts_with("the drifting chances add up to 0.99 and not 1.")
+  expect mistake_with("10%", "100%")
+    == "4: the healthy chances so far add up to 1.15, which is over 1"
+  expect mistake_with("10%", "rest") == "3: only one healthy chance can be `rest`"
+}
+
+test "a chance is never rounded, or out of range" {
+  word = each("-0.1", "1.1", "101%", "-1%", "%", "0,1", "1e-19", "1e-17%", "1e300")
+  expect mistake_with("10%", word).starts_with("2: {word} isn't a chance")
+}
+
+test "bands have to rise, and cover every weight" {
+  expect mistake_with("402", "398") == "3: band fine has to be heavier than the band before it"
+  expect mistake_with("up to 402", "heavier")
+    == "4: band high has to be heavier than the band before it"
+  expect mistake_with("heavier", "below 500").starts_with("the last band has to be `heavier`")
+  expect mistake_with("402", "402g") == "3: 402g isn't a weight with at most 9 decimal places"
+  expect mistake_with("up to", "until").starts_with("3: a band begins with")
+  expect mistake_with("drifting 0.5", "").starts_with("2: a band ends with")
+}
+
+test "a rule has to be able to fire" {
+  expect mistake_with("2 of 3", "4 of 3") == "6: 4 of 3 can never happen"
+  expect mistake_with("2 of 3", "0 of 3").starts_with("6: 0 isn't a number of readings")
+  expect mistake_with("2 of 3", "2 from 3").starts_with("6: a rule is")
+  expect mistake_with("3 in low", "3 in") == "6: name at least one band"
+}
+
+test "names are defined once, before they're used" {
+  expect mistake_with("3 in low", "3 in lo") == "6: no band named lo is defined above this line"
+  expect mistake_with("high low", "low low") == "7: band low is listed twice"
+  expect mistake_with("band fine", "band low") == "3: there's already a band named low"
+  expect mistake_with("rule off_target", "rule two_low")
+    == "7: there's already a rule named two_low"
+  expect mistake_with("limit", "set both: two_low\nlimit") == "9: there's already a set named both"
+  expect mistake_with("off_target two_low", "") == "8: name at least one rule"
+  expect mistake_with("both", "b\u{1b}h") == "8: a name can't have a control character in it"
+}
+
+test "a plan needs a set and one limit" {
+  expect mistake_with("set both", "# set both") == "there's no `set` of rules"
+  expect mistake_with("limit 20.5", "") == "there's no false alarm `limit`"
+  expect mistake_with("limit 20.5", "limit 1\nlimit 2") == "10: there's already a limit"
+  expect mistake_with("20.5", "0.005").starts_with("9: 0.005 isn't a limit")
+  expect mistake_with("limit", "limits").starts_with("9: expected `band NAME: …`")
+}
+
+test "a damaged plan is read or refused, with no panic" (position: u16, new_byte: u8?) {
+  var bytes = copy sample.bytes
+  at = Int(position) % bytes.size
+  if new_byte is some(byte) { bytes[at] = byte } else { bytes.truncate(at) }
+  plan = parse(bytes.utf8_lossy()) catch _ { return }
+  expect plan.bands.sum(band => band.healthy.units) == 1_000_000_000_000_000_000
+  expect plan.bands.sum(band => band.drifting.units) == 1_000_000_000_000_000_000
+}

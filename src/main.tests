@@ -1,0 +1,89 @@
+// These tests run the real main on a simulated machine.
+import server/scenarios { CommandResult, run_command, write_file }
+
+const small_plan = """
+  band tiny: below 390  healthy 0.1   drifting 0.25
+  band low:  below 398  healthy 0.1   drifting 0.25
+  band fine: heavier    healthy rest  drifting rest
+  rule one_tiny: 1 of 1 in tiny
+  rule two_low: 2 of 3 in tiny low
+  set single: one_tiny
+  set both: one_tiny two_low
+  limit 10
+  """
+
+fn with_tool(scene: fn()) {
+  scenarios.run(main, autostart: false, files: [("plan", small_plan)], scene)
+}
+
+fn refused(message: Str) -> CommandResult {
+  CommandResult { exit_code: 2, stderr: "filler: {message}\n" }
+}
+
+test "two rules that fire on the same reading cause one stop" with scenarios {
+  with_tool(() => {
+    write_file("log", "# Monday\r\n400\r\n397.50\r\n\r\n398  # new lid\r\n389\r\n380\r\n")
+    stdout = """
+      Stop at reading 4 (line 6 of the log).
+        one_tiny fired (1 of 1):
+          reading 4 weighs 389 (tiny)
+        two_low fired (2 of 3):
+          reading 2 weighs 397.5 (low)
+          reading 4 weighs 389 (tiny)
+
+      """
+    expect run_command("replay plan both log") == CommandResult { exit_code: 1, stdout }
+  })
+}
+
+test "a log with no pattern has no stop" with scenarios {
+  with_tool(() => {
+    expect run_command("replay plan both -", input: "397\n400\n400\n397")
+      == CommandResult { stdout: "No stop in 4 readings.\n" }
+    expect run_command("replay plan both -") == CommandResult { stdout: "No stop in 0 readings.\n" }
+  })
+}
+
+test "a bad line is refused before the stop, and isn't read after it" with scenarios {
+  with_tool(() => {
+    write_file("log", "400\n39 7\n380\n")
+    expect run_command("replay plan both log")
+      == refused("log, line 2: expected one weight, with at most 9 decimal places")
+    expect run_command("replay plan both -", input: "380\njammed\n").exit_code == 1
+  })
+}
+
+table Can | weight: Str {
+  tiny    | "389.9"
+  low     | "390"
+  fine    | "398"
+  heavy   | "410"
+}
+
+test "a replay stops at the first reading that completes a pattern" (cans: List<Can>)
+    with scenarios {
+  var expected = "No stop in {cans.size.with_noun("reading", "readings")}."
+  for at in reverse 0..cans.size {
+    recent = cans[max(at - 2, 0)..at + 1]
+    if cans[at] is :tiny or recent.count(can => can is :tiny | :low) >= 2 {
+      expected = "Stop at reading {at + 1} "
+    }
+  }
+
+  log = cans.map(can => can.weight).join("\n")
+  with_tool(() => {
+    expect run_command("replay plan both -", input: log).stdout.starts_with(expected)
+  })
+}
+
+test "a missing file, an unknown set and a bad plan are each explained" with scenarios {
+  with_tool(() => {
+    expect run_command("replay plan both log") == refused(`"log": no such file or folder`)
+    expect run_command("replay plan all -")
+      == refused("the plan has no set named all, only single, both")
+    write_file("plan", small_plan.replace("2 of 3", "3 of 2"))
+    expect run_command("replay plan both -") == refused("plan, line 5: 3 of 2 can never happen")
+    write_file("plan", small_plan.replace("limit 10", ""))
+    expect run_command("replay plan both -") == refused("plan: there's no false alarm `limit`")
+  })
+}

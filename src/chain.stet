@@ -40,3 +40,20 @@ fn explore(
 
   row
 }
+
+// Returns the smallest chain that stops on the same readings, by Moore's algorithm. All the states
+// begin in one class, and each round splits those whose rows lead to different classes. Classes are
+// numbered in the order of their first states, so a round that splits nothing changes no number.
+pub fn Chain.merged(self) -> Chain {
+  var class_of = @rows.map(_ => 0)
+  loop {
+    var class_rows = Numbering<Row>(), refined = List<Int>()
+    for row in @rows { refined.push(class_rows.number(renumbered(row, class_of))) }
+    if refined == class_of { return Chain { rows: class_rows.items } }
+    class_of = refined
+  }
+}
+
+fn renumbered(row: [Int?], class_of: [Int]) -> Row {
+  row.map(next => if next is some(state) { class_of[state] } else { none })
+}

@@ -35,10 +35,44 @@ test "the chain stops when the rules do" (drawn: [SmallRule; 3], bands: List<Sma
   history = bands.map(band => Int(band))
   for count in 1..=3 {
     chain = build(rules[..count], 3)
-    expect chain_stop(chain, history) == plain_stop(rules[..count], history)
+    expected = plain_stop(rules[..count], history)
+    expect chain_stop(chain, history) == expected
+    expect chain_stop(chain.merged(), history) == expected
   }
 }
 
-test "the four Western Electric rules have 295 histories" {
-  expect build(western_electric([1, 2, 3, 4]), 8).rows.size == 295
+// Champ and Woodall (Technometrics, 1987) give 216 states, counting the stop as one.
+test "the four Western Electric rules have 295 histories, which merge into 215" {
+  chain = build(western_electric([1, 2, 3, 4]), 8)
+  expect chain.rows.size == 295
+  expect chain.merged().rows.size == 215
+}
+
+test "a rule that can never fire first is merged away" {
+  two_of_three = Rule { name: "", needed: 2, window: 3, bands: [0] }
+  three_of_four = Rule { name: "", needed: 3, window: 4, bands: [0] }
+  expect build([two_of_three, three_of_four], 2).merged() == build([two_of_three], 2)
+}
+
+// Searches the pairs of states that the same readings lead to, for one where just one side stops.
+fn can_tell_apart(chain: Chain, first: Int, second: Int) -> Bool {
+  var seen = Set.of([(first, second)]), waiting: List<(Int, Int)> = [(first, second)]
+  while waiting.pop() is some((a, b)) {
+    for band in 0..chain.rows[a].size {
+      match (chain.rows[a][band], chain.rows[b][band]) {
+        (some(x), some(y)) => if seen.add((x, y)) { waiting.push((x, y)) }
+        (none, none) => {}
+        else => return true
+      }
+    }
+  }
+
+  false
+}
+
+test "no two merged states are equivalent" (drawn: [SmallRule; 3]) {
+  chain = build(drawn.map(small => small.rule()), 3).merged()
+  for a in 0..chain.rows.size {
+    for b in 0..a { expect can_tell_apart(chain, a, b) }
+  }
 }

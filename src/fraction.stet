@@ -1,0 +1,32 @@
+// Fractions of any size that aren't negative.
+import big { Nat }
+
+pub data Fraction { numerator: Nat, denominator: Nat } where not denominator.is_zero()
+
+pub fn Fraction.new(numerator: u64, denominator: u64) -> Fraction {
+  Fraction { numerator: Nat.from_u64(numerator), denominator: Nat.from_u64(denominator) }
+}
+
+pub fn Fraction.is_less_than(self, other: Fraction) -> Bool {
+  @numerator.mul(other.denominator).compare(other.numerator.mul(@denominator)) < 0
+}
+
+// Returns the number to the nearest hundredth, as in 1,234.50.
+pub fn Fraction.rounded_text(self) -> Text {
+  hundredths = @numerator.to_integer().mul_int(100).div_rounded(@denominator.to_integer(), :half_up)
+    else panic("a denominator isn't zero")
+  digits = hundredths.decimal().pad_start(3, '0')
+  point = digits.size - 2
+  "{digits[..point]}.{digits[point..]}".with_commas()
+}
+
+pub fn Fraction.exact_text(self) -> Text {
+  if @denominator.to_u64() == 1 { "{@numerator}" } else { "{@numerator}/{@denominator}" }
+}
+
+expect Fraction(2, 3).is_less_than(Fraction(3, 4))
+expect not Fraction(2, 4).is_less_than(Fraction(1, 2))
+expect Fraction(1, 3).rounded_text() == "0.33"
+expect Fraction(1005, 1000).rounded_text() == "1.01"
+expect Fraction(999_999_999, 1000).rounded_text() == "1,000,000.00"
+expect Fraction(7, 2).exact_text() == "7/2" and Fraction(7, 1).exact_text() == "7"

@@ -1,0 +1,132 @@
+import big { Integer }
+import ./bands { Proportion }
+import ./chain { build }
+import ./samples { SmallRule, western_electric }
+
+fn average_of(rules: [Rule], chances: [Chance]) -> Average {
+  average_readings(rules, build(rules, chances.size).merged(), chances)
+}
+
+fn in_first_band(needed: Int, window: Int) -> Rule { Rule { name: "", needed, window, bands: [0] } }
+
+test "a coin takes 2 tosses for a head, 6 for two in a row, and 14/3 for two of three" {
+  expect average_of([in_first_band(1, 1)], [0.5, 0.5]).exact_text() == "2"
+  expect average_of([in_first_band(2, 2)], [0.5, 0.5]).exact_text() == "6"
+  expect average_of([in_first_band(2, 3)], [0.5, 0.5]).exact_text() == "14/3"
+}
+
+test "rules that always fire together stop no sooner than one of them" {
+  rule = in_first_band(2, 3)
+  expect average_of([rule, rule], [0.1, 0.9]) == average_of([rule], [0.1, 0.9])
+}
+
+test "a certain band stops at once, and an impossible one never does" {
+  expect average_of([in_first_band(3, 5)], [1, 0]).exact_text() == "3"
+  expect average_of([in_first_band(3, 5)], [0, 1]) is :endless
+}
+
+test "the smallest chance loses no digit" {
+  // That's 1/p + 1/p² + 1/p³.
+  expect average_of([in_first_band(3, 3)], [0.000000000000000001, 0.999999999999999999])
+      .exact_text()
+    == "1000000000000000001000000000000000001000000000000000000"
+}
+
+// Normal weights in bands one sigma wide, with the mean on target and then one sigma above it.
+const on_target: List<Chance> = [
+  0.001349898032, 0.021400233916, 0.135905121983, 0.341344746069, 0.341344746069, 0.135905121983,
+  0.021400233916, 0.001349898032,
+]
+
+const shifted: List<Chance> = [
+  0.000031671242, 0.001318226790, 0.021400233916, 0.135905121983, 0.341344746069, 0.341344746069,
+  0.135905121983, 0.022750131948,
+]
+
+fn run_lengths(numbers: [Int]) -> Text {
+  rules = western_electric(numbers)
+  "{average_of(rules, on_target).rounded_text()} {average_of(rules, shifted).rounded_text()}"
+}
+
+test "agrees with the run lengths that Champ and Woodall published in 1987" {
+  expect run_lengths([1]) == "370.40 43.89"
+  expect run_lengths([1, 2]) == "225.44 20.01"
+  expect run_lengths([1, 3]) == "166.05 12.66"
+  expect run_lengths([1, 4]) == "152.73 14.58"
+  expect run_lengths([1, 2, 3, 4]) == "91.75 9.22"
+}
+
+// The model has an equation for every list of up to three recent bands that can arise, and forgets
+// and merges nothing else. Each row ends with its constant, and the start's row is the first.
+fn plain_equations(rules: [Rule], tenths: [Int]) -> List<List<Integer>> {
+  var histories: List<List<Int>> = [[]], steps = List<(Int, Int, Int)>(), from = 0
+  while from < histories.size {
+    for band, chance in tenths {
+      longer = histories[from] + [band]
+      fires = rules.any(rule => {
+        longer.last_items(rule.window).count(each => rule.bands.has(each)) >= rule.needed
+      })
+
+      if fires or chance == 0 { continue }
+      recent = copy longer.last_items(3)
+      histories.push_unique(recent)
+      steps.push((from, histories.find(recent) else panic("it was just added"), chance))
+    }
+
+    from += 1
+  }
+
+  size = histories.size
+  var rows = List.filled_by(size, own => {
+    List.filled_by(size + 1, at => if at == own or at == size { 10 } else { 0 })
+  })
+
+  for (row, column, chance) in steps { rows[row][column] -= chance }
+  rows.map(row => row.map(value => Integer.from_int(value)))
+}
+
+// Bareiss's elimination, from the last unknown to the first. A zero pivot means that there's no
+// stop.
+fn plain_average(take rows: List<List<Integer>>) -> Average {
+  size = rows.size
+  var divisor = Integer.from_int(1)
+  for last in reverse 0..size {
+    pivot = copy rows[last]
+    if pivot[last].is_zero() { return :endless }
+    for edit row in rows[..last] {
+      for at in 0..=size {
+        if last <= at < size { continue }
+        scaled = row[at].mul(pivot[last]).sub(row[last].mul(pivot[at]))
+        row[at] = (scaled.div_rem_floor(divisor) else panic("no pivot was zero")).quotient
+      }
+    }
+
+    divisor = pivot[last]
+  }
+
+  :finite(Fraction { numerator: rows[0][size].magnitude, denominator: rows[0][0].magnitude })
+}
+
+type Tenths = Int where 0 <= it <= 10
+type ShortRule = SmallRule where it.needed + it.misses <= 4
+
+test "agrees exactly with a plain model" (
+  first: ShortRule,
+  second: ShortRule,
+  a: Tenths,
+  b: Tenths,
+) {
+  tenths = [min(a, b), (a - b).abs(), 10 - max(a, b)]
+  chances = tenths.map(
+    count => Chance.of(Proportion.units(count * 100_000_000_000_000_000))
+      else panic("it's at most 1")
+  )
+  rules = [first.rule(), second.rule()]
+  match (average_of(rules, chances), plain_average(plain_equations(rules, tenths))) {
+    (:finite(found), :finite(expected)) => {
+      expect found.numerator.mul(expected.denominator) == expected.numerator.mul(found.denominator)
+      expect found.numerator.gcd(found.denominator) == Nat.from_u64(1)
+    }
+    (found, expected) => expect found == expected
+  }
+}

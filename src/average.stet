@@ -2,13 +2,34 @@
 import big { Nat }
 import ./bands { Chance }
 import ./chain { Chain }
-import ./fraction { Fraction }
+import ./fraction { Fraction, is_less }
 import ./lifting
 import ./modular { Entry, Matrix }
 import ./rules { Rule }
 
 // It's endless if the filler never stops.
 pub type Average = finite(Fraction) | endless
+
+pub spec fn is_sooner(a: Average, b: Average) -> Bool {
+  match (a, b) {
+    (:finite(first), :finite(second)) => is_less(first, second)
+    (:finite(_), :endless) => true
+    (:endless, _) => false
+  }
+}
+
+pub proof fn no_sooner_is_transitive(a: Average, b: Average, c: Average) {
+  require not is_sooner(a, b), not is_sooner(b, c)
+
+  claim not is_sooner(a, c)
+}
+
+pub fn Average.is_sooner_than(self, other: Average) -> Bool {
+  claim result == is_sooner(self, other)
+
+  :finite(own) = self else return false
+  if other is :finite(theirs) { own.is_less_than(theirs) } else { true }
+}
 
 // `chain` has to be that of `rules`, and the chances, one for each band, have to add up to 1.
 pub fn average_readings(rules: [Rule], chain: Chain, chances: [Chance]) -> Average {

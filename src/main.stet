@@ -3,6 +3,7 @@ import cli
 import io
 import system
 import ./bands { Weight }
+import ./comparison
 import ./plan { Plan }
 import ./replay { Reading, Replay }
 import ./report
@@ -11,9 +12,15 @@ import ./report
 data Options { command: Command }
 
 type Command =
+  | compare(plan: cli.File, Compare)  // print each set's averages, and recommend one
   | replay(plan: cli.File, set: Text, log: cli.FileOrDash)  // find the first stop in a weight log
 
+data Compare {
+  exact: Bool,  // also print each average as a fraction
+}
+
 Options is cli.Cli { command as "COMMAND" }
+Compare is cli.Cli
 
 // What to print, and whether it's bad news, which a script can tell by the exit code.
 data Answer { text: Text, is_bad_news: Bool }
@@ -29,6 +36,13 @@ fn read_plan(file: cli.File) -> Plan {
     if mistake.line is some(line) { fail bad_line(file.text(), line, mistake.message) }
     fail BadInput { message: "{file.text()}: {mistake.message}" }
   }
+}
+
+fn compare_sets(plan_file: cli.File, options: Compare) -> Answer {
+  compared = comparison.compare(read_plan(plan_file))
+  var text = report.comparison_text(compared)
+  if options.exact { text.add(report.exact_text(compared)) }
+  Answer { text, is_bad_news: compared.recommended is none }
 }
 
 // Reads no further than the stop, so the log may be a pipe from a scale that's still weighing.
@@ -56,6 +70,7 @@ fn replay_log(plan_file: cli.File, set_name: Str, log: cli.FileOrDash) -> Answer
 
 fn run(command: Command) -> Answer {
   match command {
+    :compare(plan_file, options) => compare_sets(plan_file, options)
     :replay(plan_file, set_name, log) => replay_log(plan_file, set_name, log)
   }
 }

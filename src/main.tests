@@ -20,6 +20,58 @@ fn refused(message: Str) -> CommandResult {
   CommandResult { exit_code: 2, stderr: "filler: {message}\n" }
 }
 
+// By hand, with t for tiny, l for low and f for fine: `both` averages
+// (1 + l + l f) / (1 - f - l f²), which is 1.18 / 0.136 and 1.375 / 0.4375.
+test "compare prints the averages, and recommends the faster set if it meets the limit"
+    with scenarios {
+  with_tool(() => {
+    stdout = """
+      Average readings until a stop. A healthy filler has to average at least 10.
+
+      Set     Histories  Merged  Healthy  Drifting  Limit
+      single          1       1    10.00      4.00  met
+      both            3       3     8.68      3.14  missed
+
+      Recommended: single
+      It catches the drift in 4.00 readings on average.
+
+      """
+    expect run_command("compare plan") == CommandResult { stdout }
+
+    fractions = """
+
+      Exact averages:
+      single healthy 10
+      single drifting 4
+      both healthy 295/34
+      both drifting 22/7
+
+      """
+    expect run_command("compare plan --exact") == CommandResult { stdout: stdout + fractions }
+
+    // 295/34 is 8.676470588235…
+    write_file("plan", small_plan.replace("limit 10", "limit 8.676470588"))
+    expect run_command("compare plan").stdout.contains("Recommended: both\n")
+    write_file("plan", small_plan.replace("limit 10", "limit 8.676470589"))
+    expect run_command("compare plan").stdout.contains("Recommended: single\n")
+  })
+}
+
+test "compare says why no set is recommended" with scenarios {
+  with_tool(() => {
+    write_file("plan", small_plan.replace("limit 10", "limit 1000"))
+    strict = run_command("compare plan")
+    expect strict.exit_code == 1
+    expect strict.stdout.ends_with("No set is recommended: none meets the false alarm limit.\n")
+
+    write_file("plan", small_plan.replace("0.25", "0"))
+    blind = run_command("compare plan")
+    expect blind.exit_code == 1
+    expect blind.stdout.contains("10.00     never  met\n")
+    expect blind.stdout.ends_with("never catch the drift.\n")
+  })
+}
+
 test "two rules that fire on the same reading cause one stop" with scenarios {
   with_tool(() => {
     write_file("log", "# Monday\r\n400\r\n397.50\r\n\r\n398  # new lid\r\n389\r\n380\r\n")

@@ -1,5 +1,51 @@
 // What the commands print.
+import unicode
+import ./comparison { Comparison }
 import ./replay { Replay }
+
+pub fn comparison_text(comparison: Comparison) -> Text {
+  var rows: List<List<Text>> = [["Set", "Histories", "Merged", "Healthy", "Drifting", "Limit"]]
+  for candidate in comparison.candidates {
+    rows.push([
+      candidate.name,
+      candidate.histories.with_commas(),
+      candidate.states.with_commas(),
+      candidate.outlook.healthy.rounded_text(),
+      candidate.outlook.drifting.rounded_text(),
+      if comparison.meets_limit(candidate) { "met" } else { "missed" },
+    ])
+  }
+
+  limit = comparison.limit.text().without_trailing_zeros().with_commas()
+  grid = unicode.format_table(rows, [:left, :right, :right, :right, :right])
+  "Average readings until a stop. A healthy filler has to average at least {limit}.\n\n"
+    + "{grid}\n{verdict(comparison)}\n"
+}
+
+fn verdict(comparison: Comparison) -> Text {
+  if comparison.recommended is some(at) {
+    best = comparison.candidates[at]
+    return "Recommended: {best.name}\n"
+      + "It catches the drift in {best.outlook.drifting.rounded_text()} readings on average."
+  }
+
+  if comparison.candidates.any(candidate => comparison.meets_limit(candidate)) {
+    "No set is recommended: those that meet the false alarm limit never catch the drift."
+  } else {
+    "No set is recommended: none meets the false alarm limit."
+  }
+}
+
+// A fraction can have thousands of digits, so each gets a line and not a cell.
+pub fn exact_text(comparison: Comparison) -> Text {
+  var text = "\nExact averages:\n"
+  for candidate in comparison.candidates {
+    text.add("{candidate.name} healthy {candidate.outlook.healthy.exact_text()}\n")
+    text.add("{candidate.name} drifting {candidate.outlook.drifting.exact_text()}\n")
+  }
+
+  text
+}
 
 pub fn replay_text(replay: Replay) -> Text {
   count = replay.readings.size

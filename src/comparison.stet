@@ -1,4 +1,5 @@
 // Takes each of a plan's rule sets through its chain to its averages, and picks one.
+import parallel
 import ./average { average_readings }
 import ./bands { Band }
 import ./chain
@@ -25,11 +26,12 @@ pub fn Comparison.meets_limit(self, candidate: Candidate) -> Bool {
 fn study(set: RuleSet, bands: [Band]) -> Candidate {
   histories = chain.build(set.rules, bands.size)
   merged = histories.merged()
-  outlook = Outlook {
-    healthy: average_readings(set.rules, merged, bands.map(band => band.healthy)),
-    drifting: average_readings(set.rules, merged, bands.map(band => band.drifting)),
-  }
+  (healthy, drifting) = parallel.both_complete(
+    () => average_readings(set.rules, merged, bands.map(band => band.healthy)),
+    () => average_readings(set.rules, merged, bands.map(band => band.drifting)),
+  )
 
+  outlook = Outlook { healthy, drifting }
   Candidate { name: set.name, histories: histories.rows.size, states: merged.rows.size, outlook }
 }
 

@@ -13,15 +13,19 @@ pub type Row = List<Int?>
 pub data Chain { rows: List<Row> }
 
 // Returns the chain that has a state for each combination of the rules' memories that can arise.
-pub fn build(rules: [Rule], band_count: Size) -> Chain {
+// After each state, `progress` is told how many there are so far.
+pub fn build(rules: [Rule], band_count: Size, progress: fn(Size) = ignore_progress) -> Chain {
   var states = Numbering<List<Memory>>(), rows = List<Row>()
   _ = states.number(rules.map(_ => Memory()))
   while rows.size < states.items.size {
     rows.push(explore(edit states, rows.size, rules, band_count))
+    progress(rows.size)
   }
 
   Chain { rows }
 }
+
+pub fn ignore_progress(_count: Size) {}
 
 // Returns a state's row, and numbers any new states that it leads to.
 fn explore(

@@ -38,8 +38,15 @@ fn read_plan(file: cli.File) -> Plan {
   }
 }
 
+// There's no limit on a chain's size, so the user has to be able to tell a long wait from a hang.
+fn warn_of_size(set_name: Str) {
+  count = comparison.many_histories.with_commas()
+  warning = "set {set_name} has {count} histories or more, so it may take minutes or much longer"
+  Log.line("filler: {system.unquoted_line(warning)}")
+}
+
 fn compare_sets(plan_file: cli.File, options: Compare) -> Answer {
-  compared = comparison.compare(read_plan(plan_file))
+  compared = comparison.compare(read_plan(plan_file), name => warn_of_size(name))
   var text = report.comparison_text(compared)
   if options.exact { text.add(report.exact_text(compared)) }
   Answer { text, is_bad_news: compared.recommended is none }

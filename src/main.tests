@@ -72,6 +72,25 @@ test "compare says why no set is recommended" with scenarios {
   })
 }
 
+test "compare warns of a large chain, and still solves it" with scenarios {
+  with_tool(() => {
+    // The first rule always fires on reading 14, so nothing that the second remembers matters.
+    large = """
+      band low:  below 398  healthy 0.1   drifting 0.5
+      band fine: heavier    healthy rest  drifting rest
+      rule any_14: 14 in a row in low fine
+      rule half_low: 15 of 30 in low
+      set wide: any_14 half_low
+      limit 10
+      """
+    write_file("plan", large)
+    outcome = run_command("compare plan")
+    expect outcome.stdout.contains("wide     16,383      14    14.00     14.00  met\n")
+    expect outcome.stderr
+      == "filler: set wide has 10,000 histories or more, so it may take minutes or much longer\n"
+  })
+}
+
 test "two rules that fire on the same reading cause one stop" with scenarios {
   with_tool(() => {
     write_file("log", "# Monday\r\n400\r\n397.50\r\n\r\n398  # new lid\r\n389\r\n380\r\n")

@@ -1,8 +1,12 @@
 // The chain of the recent histories that matter to a rule set. It depends only on the rules, so a
 // healthy and a drifting filler share one.
-import ./memory { Memory, advance }
+part proofs/chain
+
+import ./memory {
+  Memory, advance, all_summarize, leads_to, nothing_is_remembered_at_first, stops_on,
+}
 import ./numbering { Numbering }
-import ./rules { Rule }
+import ./rules { Rule, completes_any, has_stopped }
 
 // For each band, the state that a reading in it leads to, or none for a stop. However many rules
 // fire, there's just that one stop.
@@ -12,16 +16,62 @@ pub type Row = List<Int?>
 // breadth-first search from there finds them.
 pub data Chain { rows: List<Row> }
 
+// The state that these readings lead to, or none if one of them is a stop.
+pub spec fn state_after(rows: [Row], history: [Int]) -> Int? {
+  band = history.last() else return 0
+  state = try state_after(rows, history[..history.size - 1])
+  row = try rows.get(state)
+  try row.get(band)
+}
+
+pub spec fn in_bands(history: [Int], band_count: Int) -> Bool {
+  every band in history { 0 <= band < band_count }
+}
+
+// There's a start, and every state has a stop or a state for each band.
+pub spec fn is_complete(rows: [Row], band_count: Int) -> Bool {
+  rows.size > 0 and every row in rows {
+    row.size == band_count and every target in row {
+      if target is some(next) { 0 <= next < rows.size }
+    }
+  }
+}
+
+// Whatever the readings, the chain has stopped just when one of them has completed a pattern.
+pub spec fn describes(rows: [Row], rules: [Rule], band_count: Int) -> Bool {
+  is_complete(rows, band_count) and every history: [Int] {
+    if in_bands(history, band_count) {
+      (state_after(rows, history) is none) == has_stopped(rules, history)
+    }
+  }
+}
+
 // Returns the chain that has a state for each combination of the rules' memories that can arise.
 // After each state, `progress` is told how many there are so far.
 pub fn build(rules: [Rule], band_count: Size, progress: fn(Size) = ignore_progress) -> Chain {
+  claim describes(result.rows, rules, band_count)
+
   var states = Numbering<List<Memory>>(), rows = List<Row>()
   _ = states.number(rules.map(_ => Memory()))
+  proof nothing_is_remembered_at_first(rules, states.items[0])
   while rows.size < states.items.size {
-    rows.push(explore(edit states, rows.size, rules, band_count))
+    invariant states.items.size > 0 and all_summarize(rules, states.items[0], [])
+    invariant rows.size <= states.items.size
+    invariant every from, earlier in rows {
+      is_row_of(rules, states.items, from, earlier) and earlier.size == band_count
+    }
+
+    spec before = states.items
+    row = explore(edit states, rows.size, rules, band_count)
+    prove every from, earlier in rows { is_row_of(rules, states.items, from, earlier) } by {
+      more_states_keep_a_row(rules, before, states.items, from, earlier)
+    }
+
+    rows.push(row)
     progress(rows.size)
   }
 
+  proof explored_rows_describe(rules, states.items, rows, band_count)
   Chain { rows }
 }
 
@@ -34,8 +84,16 @@ fn explore(
   rules: [Rule],
   band_count: Size,
 ) -> Row {
+  require from < states.items.size
+
+  claim (old states.items).is_prefix_of(states.items)
+  claim is_row_of(rules, states.items, from, result) and result.size == band_count
+
   var row = Row()
   for band in 0..band_count {
+    invariant (old states.items).is_prefix_of(states.items)
+    invariant is_row_of(rules, states.items, from, row) and row.size == band
+
     match advance(rules, states.items[from], band) {
       some(next) => row.push(states.number(next))
       none => row.push(none)

@@ -3,11 +3,20 @@ pub type Numbering<T: Key + Copy + Owned> {
   pub readonly items: List<T> = [],
   numbers: Map<T, Int> = Map(),
 }
+  claim every item, number in @numbers { 0 <= number < @items.size and @items[number] == item }
 
-pub fn Numbering.new() -> Numbering<T> { Numbering<T> {} }
+pub fn Numbering.new() -> Numbering<T> {
+  claim result.items.is_empty()
+
+  Numbering<T> {}
+}
 
 // Returns the item's number, and gives it the next one if it's new.
 pub fn Numbering.number(edit self, take item: T) -> Int {
+  claim 0 <= result < @items.size and @items[result] == old item
+  claim (old @items).is_prefix_of(@items)
+  claim if (old @items).is_empty() { result == 0 }
+
   if @numbers.get(item) is some(known) { return known }
   @numbers[item] = @items.size
   @items.push(item)

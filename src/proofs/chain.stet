@@ -1,0 +1,96 @@
+// Why a chain stops on the same readings as its rules, before and after it's merged.
+part of chain
+
+// Each entry of the row is what the rules do from the state `from`.
+spec fn is_row_of(rules: [Rule], states: [List<Memory>], from: Int, row: [Int?]) -> Bool {
+  0 <= from < states.size and every band, target in row {
+    match target {
+      some(next) => 0 <= next < states.size and leads_to(rules, states[from], band, states[next])
+      none => stops_on(rules, states[from], band)
+    }
+  }
+}
+
+proof fn more_states_keep_a_row(
+  rules: [Rule],
+  states: [List<Memory>],
+  more: [List<Memory>],
+  from: Int,
+  row: [Int?],
+) {
+  require states.is_prefix_of(more), is_row_of(rules, states, from, row)
+
+  claim is_row_of(rules, more, from, row)
+}
+
+proof fn stopped_after_one_more(rules: [Rule], history: [Int], band: Int) {
+  claim has_stopped(rules, history + [band])
+    == (has_stopped(rules, history) or completes_any(rules, history + [band]))
+
+  prove every length in 1..=history.size { (history + [band])[..length] == history[..length] }
+  prove (history + [band])[..history.size + 1] == history + [band]
+}
+
+spec fn is_explored(rules: [Rule], states: [List<Memory>], rows: [Row], band_count: Int) -> Bool {
+  states.size == rows.size
+    and states.size > 0
+    and all_summarize(rules, states[0], [])
+    and every from, row in rows {
+      is_row_of(rules, states, from, row) and row.size == band_count
+    }
+}
+
+proof fn state_summarizes(
+  rules: [Rule],
+  states: [List<Memory>],
+  rows: [Row],
+  band_count: Int,
+  history: [Int],
+) {
+  require is_explored(rules, states, rows, band_count), in_bands(history, band_count)
+
+  claim (state_after(rows, history) is none) == has_stopped(rules, history)
+  claim if state_after(rows, history) is some(state) {
+    0 <= state < states.size and all_summarize(rules, states[state], history)
+  }
+
+  if history.last() is some(band) {
+    earlier = history[..history.size - 1]
+    state_summarizes(rules, states, rows, band_count, earlier)
+    prove history == earlier + [band]
+    stopped_after_one_more(rules, earlier, band)
+    if state_after(rows, earlier) is some(from) {
+      prove is_row_of(rules, states, from, rows[from])
+      prove state_after(rows, history) == rows[from][band]
+      if rows[from][band] is some(next) {
+        prove leads_to(rules, states[from], band, states[next])
+        prove all_summarize(rules, states[next], earlier + [band])
+          and not completes_any(rules, earlier + [band])
+      } else {
+        prove stops_on(rules, states[from], band)
+        prove completes_any(rules, earlier + [band])
+      }
+    }
+  }
+}
+
+proof fn explored_rows_describe(
+  rules: [Rule],
+  states: [List<Memory>],
+  rows: [Row],
+  band_count: Int,
+) {
+  require is_explored(rules, states, rows, band_count)
+
+  claim describes(rows, rules, band_count)
+
+  prove every from in 0..rows.size { is_row_of(rules, states, from, rows[from]) }
+  prove is_complete(rows, band_count)
+  prove every history: [Int] {
+    if in_bands(history, band_count) {
+      (state_after(rows, history) is none) == has_stopped(rules, history)
+    }
+  } by {
+    state_summarizes(rules, states, rows, band_count, history)
+  }
+}

@@ -1,7 +1,7 @@
 // The average number of readings until a stop, counting the one that causes it.
 import big { Nat }
 import ./bands { Chance }
-import ./chain { Chain }
+import ./chain { Chain, describes }
 import ./fraction { Fraction, is_less }
 import ./lifting
 import ./modular { Entry, Matrix }
@@ -31,8 +31,11 @@ pub fn Average.is_sooner_than(self, other: Average) -> Bool {
   if other is :finite(theirs) { own.is_less_than(theirs) } else { true }
 }
 
-// `chain` has to be that of `rules`, and the chances, one for each band, have to add up to 1.
+// There's a chance for each band.
 pub fn average_readings(rules: [Rule], chain: Chain, chances: [Chance]) -> Average {
+  proved require describes(chain.rows, rules, chances.size)
+  require chances.sum() == 1
+
   // A long enough run in one band fires any rule that counts it, whatever came before. So a stop is
   // either impossible, or certain from every state.
   if not rules.any(rule => rule.bands.any(band => chances[band] > 0)) { return :endless }

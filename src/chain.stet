@@ -107,15 +107,45 @@ fn explore(
 // begin in one class, and each round splits those whose rows lead to different classes. Classes are
 // numbered in the order of their first states, so a round that splits nothing changes no number.
 pub fn Chain.merged(self) -> Chain {
+  claim every rules: [Rule], band_count: Int {
+    if describes(@rows, rules, band_count) { describes(result.rows, rules, band_count) }
+  }
+
   var class_of = @rows.map(_ => 0)
   loop {
     var class_rows = Numbering<Row>(), refined = List<Int>()
-    for row in @rows { refined.push(class_rows.number(renumbered(row, class_of))) }
-    if refined == class_of { return Chain { rows: class_rows.items } }
+    for at, row in @rows {
+      invariant refined.size == at
+        and (at > 0 or class_rows.items.is_empty())
+        and (at == 0 or refined[0] == 0)
+      invariant every state in 0..at {
+        0 <= refined[state] < class_rows.items.size
+          and is_renumbered(@rows[state], class_of, class_rows.items[refined[state]])
+      }
+
+      invariant every class_row in class_rows.items {
+        any state in 0..at { is_renumbered(@rows[state], class_of, class_row) }
+      }
+
+      refined.push(class_rows.number(renumbered(row, class_of)))
+    }
+
+    if refined == class_of {
+      prove every rules: [Rule], band_count: Int {
+        if describes(@rows, rules, band_count) { describes(class_rows.items, rules, band_count) }
+      } by {
+        quotient_describes(@rows, class_of, class_rows.items, rules, band_count)
+      }
+
+      return Chain { rows: class_rows.items }
+    }
+
     class_of = refined
   }
 }
 
 fn renumbered(row: [Int?], class_of: [Int]) -> Row {
+  claim is_renumbered(row, class_of, result)
+
   row.map(next => if next is some(state) { class_of[state] } else { none })
 }

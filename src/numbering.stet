@@ -14,7 +14,7 @@ pub fn Numbering.new() -> Numbering<T> {
 // Returns the item's number, and gives it the next one if it's new.
 pub fn Numbering.number(edit self, take item: T) -> Int {
   claim 0 <= result < @items.size and @items[result] == old item
-  claim (old @items).is_prefix_of(@items)
+  claim @items == old @items or @items == old @items + [old item]
   claim if (old @items).is_empty() { result == 0 }
 
   if @numbers.get(item) is some(known) { return known }

@@ -94,3 +94,69 @@ proof fn explored_rows_describe(
     state_summarizes(rules, states, rows, band_count, history)
   }
 }
+
+spec fn class_after(target: Int?, class_of: [Int]) -> Int? { class_of.get(try target) }
+
+spec fn is_renumbered(row: [Int?], class_of: [Int], class_row: [Int?]) -> Bool {
+  opaque
+  class_row.size == row.size
+    and every band in 0..row.size { class_row[band] == class_after(row[band], class_of) }
+}
+
+// Each state's row becomes that of its class, and every class has a state.
+spec fn is_quotient(rows: [Row], class_of: [Int], class_rows: [Row]) -> Bool {
+  class_of.size == rows.size
+    and (rows.size == 0 or class_of[0] == 0)
+    and (every state in 0..rows.size {
+      0 <= class_of[state] < class_rows.size
+        and is_renumbered(rows[state], class_of, class_rows[class_of[state]])
+    })
+    and every class_row in class_rows {
+      any state in 0..rows.size { is_renumbered(rows[state], class_of, class_row) }
+    }
+}
+
+proof fn classes_follow_states(
+  rows: [Row],
+  class_of: [Int],
+  class_rows: [Row],
+  band_count: Int,
+  history: [Int],
+) {
+  require is_quotient(rows, class_of, class_rows), is_complete(rows, band_count)
+  require in_bands(history, band_count)
+
+  claim state_after(class_rows, history) == class_after(state_after(rows, history), class_of)
+  claim if state_after(rows, history) is some(state) { 0 <= state < rows.size }
+
+  if history.last() is some(band) {
+    earlier = history[..history.size - 1]
+    classes_follow_states(rows, class_of, class_rows, band_count, earlier)
+    if state_after(rows, earlier) is some(from) {
+      prove is_renumbered(rows[from], class_of, class_rows[class_of[from]])
+      prove state_after(rows, history) == rows[from][band]
+      prove state_after(class_rows, history) == class_rows[class_of[from]][band]
+    }
+  }
+}
+
+proof fn quotient_describes(
+  rows: [Row],
+  class_of: [Int],
+  class_rows: [Row],
+  rules: [Rule],
+  band_count: Int,
+) {
+  require is_quotient(rows, class_of, class_rows), describes(rows, rules, band_count)
+
+  claim describes(class_rows, rules, band_count)
+
+  prove is_complete(class_rows, band_count)
+  prove every history: [Int] {
+    if in_bands(history, band_count) {
+      (state_after(class_rows, history) is none) == (state_after(rows, history) is none)
+    }
+  } by {
+    classes_follow_states(rows, class_of, class_rows, band_count, history)
+  }
+}

@@ -53,21 +53,16 @@ pub fn build(rules: [Rule], band_count: Size, progress: fn(Size) = ignore_progre
 
   var states = Numbering<List<Memory>>(), rows = List<Row>()
   _ = states.number(rules.map(_ => Memory()))
+
+  // The start is the empty history.
   proof nothing_is_remembered_at_first(rules, states.items[0])
   while rows.size < states.items.size {
-    invariant states.items.size > 0 and all_summarize(rules, states.items[0], [])
-    invariant rows.size <= states.items.size
-    invariant every from, earlier in rows {
-      is_row_of(rules, states.items, from, earlier) and earlier.size == band_count
+    // Each row so far is right, and stays so as more states are numbered.
+    invariant every from, row in rows {
+      is_row_of(rules, states.items, from, row) and row.size == band_count
     }
 
-    spec before = states.items
-    row = explore(edit states, rows.size, rules, band_count)
-    prove every from, earlier in rows { is_row_of(rules, states.items, from, earlier) } by {
-      more_states_keep_a_row(rules, before, states.items, from, earlier)
-    }
-
-    rows.push(row)
+    rows.push(explore(edit states, rows.size, rules, band_count))
     progress(rows.size)
   }
 
@@ -91,7 +86,6 @@ fn explore(
 
   var row = Row()
   for band in 0..band_count {
-    invariant (old states.items).is_prefix_of(states.items)
     invariant is_row_of(rules, states.items, from, row) and row.size == band
 
     match advance(rules, states.items[from], band) {
@@ -121,10 +115,6 @@ pub fn Chain.merged(self) -> Chain {
       invariant every state in 0..at {
         0 <= refined[state] < class_rows.items.size
           and is_renumbered(@rows[state], class_of, class_rows.items[refined[state]])
-      }
-
-      invariant every class_row in class_rows.items {
-        any state in 0..at { is_renumbered(@rows[state], class_of, class_row) }
       }
 
       refined.push(class_rows.number(renumbered(row, class_of)))

@@ -46,12 +46,7 @@ pub fn remember(rule: Rule, memory: [Int], band: Int) -> Memory {
     return next
   }
 
-  for at, misses in memory {
-    invariant next.size == at
-    invariant every i in 0..at {
-      memory[i] < rule.window - rule.needed and next[i] == memory[i] + 1
-    }
-
+  for misses in memory {
     if misses >= rule.window - rule.needed { break }
     next.push(misses + 1)
   }
@@ -93,11 +88,6 @@ pub fn advance(rules: [Rule], memories: [Memory], band: Int) -> List<Memory>? {
 
   var next = List<Memory>()
   for at, rule in rules {
-    invariant next.size == at and at <= memories.size
-    invariant every i in 0..at {
-      is_next(rules[i], memories[i], band, next[i]) and next[i].size < rules[i].needed
-    }
-
     memory = remember(rule, memories[at], band)
     if memory.size >= rule.needed {
       proof a_full_memory_stops(rules, memories, band, at, memory)

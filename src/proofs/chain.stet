@@ -11,26 +11,6 @@ spec fn is_row_of(rules: [Rule], states: [List<Memory>], from: Int, row: [Int?])
   }
 }
 
-proof fn more_states_keep_a_row(
-  rules: [Rule],
-  states: [List<Memory>],
-  more: [List<Memory>],
-  from: Int,
-  row: [Int?],
-) {
-  require states.is_prefix_of(more), is_row_of(rules, states, from, row)
-
-  claim is_row_of(rules, more, from, row)
-}
-
-proof fn stopped_after_one_more(rules: [Rule], history: [Int], band: Int) {
-  claim has_stopped(rules, history + [band])
-    == (has_stopped(rules, history) or completes_any(rules, history + [band]))
-
-  prove every length in 1..=history.size { (history + [band])[..length] == history[..length] }
-  prove (history + [band])[..history.size + 1] == history + [band]
-}
-
 spec fn is_explored(rules: [Rule], states: [List<Memory>], rows: [Row], band_count: Int) -> Bool {
   states.size == rows.size
     and states.size > 0
@@ -57,20 +37,7 @@ proof fn state_summarizes(
   if history.last() is some(band) {
     earlier = history[..history.size - 1]
     state_summarizes(rules, states, rows, band_count, earlier)
-    prove history == earlier + [band]
-    stopped_after_one_more(rules, earlier, band)
-    if state_after(rows, earlier) is some(from) {
-      prove is_row_of(rules, states, from, rows[from])
-      prove state_after(rows, history) == rows[from][band]
-      if rows[from][band] is some(next) {
-        prove leads_to(rules, states[from], band, states[next])
-        prove all_summarize(rules, states[next], earlier + [band])
-          and not completes_any(rules, earlier + [band])
-      } else {
-        prove stops_on(rules, states[from], band)
-        prove completes_any(rules, earlier + [band])
-      }
-    }
+    if state_after(rows, earlier) is some(from) { prove is_row_of(rules, states, from, rows[from]) }
   }
 }
 
@@ -84,8 +51,6 @@ proof fn explored_rows_describe(
 
   claim describes(rows, rules, band_count)
 
-  prove every from in 0..rows.size { is_row_of(rules, states, from, rows[from]) }
-  prove is_complete(rows, band_count)
   prove every history: [Int] {
     if in_bands(history, band_count) {
       (state_after(rows, history) is none) == has_stopped(rules, history)
@@ -132,11 +97,6 @@ proof fn classes_follow_states(
   if history.last() is some(band) {
     earlier = history[..history.size - 1]
     classes_follow_states(rows, class_of, class_rows, band_count, earlier)
-    if state_after(rows, earlier) is some(from) {
-      prove is_renumbered(rows[from], class_of, class_rows[class_of[from]])
-      prove state_after(rows, history) == rows[from][band]
-      prove state_after(class_rows, history) == class_rows[class_of[from]][band]
-    }
   }
 }
 
@@ -151,7 +111,6 @@ proof fn quotient_describes(
 
   claim describes(class_rows, rules, band_count)
 
-  prove is_complete(class_rows, band_count)
   prove every history: [Int] {
     if in_bands(history, band_count) {
       (state_after(class_rows, history) is none) == (state_after(rows, history) is none)

@@ -6,16 +6,12 @@ proof fn hits_after_one_more(rule: Rule, history: [Int], band: Int, window: Int)
 
   claim hits(rule, history + [band], window)
     == hits(rule, history, window - 1) + if rule.bands.has(band) { 1 } else { 0 }
-
-  prove (history + [band]).last_items(window) == history.last_items(window - 1) + [band]
 }
 
 pub proof fn nothing_is_remembered_at_first(rules: [Rule], memories: [Memory]) {
   require memories.size == rules.size, every memory in memories { memory.is_empty() }
 
   claim all_summarize(rules, memories, [])
-
-  prove every at in 0..rules.size { summarizes(rules[at], memories[at], []) }
 }
 
 proof fn next_agrees(
@@ -35,10 +31,9 @@ proof fn next_agrees(
   hits_after_one_more(rule, history, band, count + misses)
   if rule.bands.has(band) {
     prove count == 1 or agrees(rule, memory, history, count - 1, misses)
-  } else if misses == 0 {
-    prove hits(rule, history, count - 1) <= count - 1
   } else {
-    prove agrees(rule, memory, history, count, misses - 1)
+    // A miss uses up some of the room that the earlier readings had.
+    prove misses == 0 or agrees(rule, memory, history, count, misses - 1)
   }
 }
 

@@ -1,0 +1,49 @@
+#!/bin/sh
+# Runs the built program, $PROGRAM, on README.md's examples and on a pipe that stays open.
+set -eu
+examples=$(dirname "$0")/../examples
+
+# Runs a command, saves what it prints in the file out, and checks its exit code.
+expect_exit() {
+  expected=$1
+  shift
+  code=0
+  "$@" > out || code=$?
+  [ "$code" = "$expected" ] || { echo "$*: exited with $code and not $expected"; exit 1; }
+}
+
+expect_exit 0 "$PROGRAM" compare "$examples/peas.plan"
+diff - out <<'END'
+Average readings until a stop. A healthy filler has to average at least 200.
+
+Set           Histories  Merged  Healthy  Drifting  Limit
+limits_only           1       1   370.37     43.90  met
+two_of_three          7       7   225.43     20.01  met
+four_of_five         29      29   166.04     12.66  missed
+long_runs            15      15   152.73     14.58  missed
+everything          295     215    91.75      9.22  missed
+
+Recommended: two_of_three
+It catches the drift in 20.01 readings on average.
+END
+
+expect_exit 1 "$PROGRAM" replay "$examples/peas.plan" two_of_three "$examples/monday.log"
+diff - out <<'END'
+Stop at reading 9 (line 10 of the log).
+  one_out fired (1 of 1):
+    reading 9 weighs 393.8 (low3)
+  two_low fired (2 of 3):
+    reading 7 weighs 395.1 (low2)
+    reading 9 weighs 393.8 (low3)
+END
+
+# The scale's end of the pipe is still open, so the stop can't wait for the end of the log.
+mkfifo scale
+exec 3<> scale
+printf '400\n380\n' >&3
+expect_exit 1 timeout 20 "$PROGRAM" replay "$examples/peas.plan" limits_only - < scale
+grep -q '^Stop at reading 2 ' out
+exec 3>&-
+
+expect_exit 2 "$PROGRAM" compare missing.plan 2> err
+grep -q 'no such file' err

@@ -41,7 +41,7 @@ fn read_plan(file: cli.File) -> Plan {
 // There's no limit on a chain's size, so the user has to be able to tell a long wait from a hang.
 fn warn_of_size(set_name: Str) {
   count = comparison.many_histories.with_commas()
-  warning = "set {set_name} has {count} histories or more, so it may take minutes or much longer"
+  warning = "set {set_name} has {count} histories or more, so it may need much time and memory"
   Log.line("filler: {system.unquoted_line(warning)}")
 }
 

@@ -87,7 +87,7 @@ test "compare warns of a large chain, and still solves it" with scenarios {
     outcome = run_command("compare plan")
     expect outcome.stdout.contains("wide     16,383      14    14.00     14.00  met\n")
     expect outcome.stderr
-      == "filler: set wide has 10,000 histories or more, so it may take minutes or much longer\n"
+      == "filler: set wide has 10,000 histories or more, so it may need much time and memory\n"
   })
 }
 

@@ -22,3 +22,15 @@
 4. The averages are exact. They're rounded only to be printed, and never to be compared.
 5. The recommended set meets my false alarm limit, and no set that meets it catches the drift faster.
 6. A plan with a mistake in it, such as chances that don't add up to 1, is refused and not guessed at.
+
+## Other rules
+- If sets tie on the drift, the one with the longest healthy average is recommended, and then the
+  one that's listed first.
+- Averages are printed to the nearest hundredth, with a half rounded up. So 199.999 is printed as
+  200.00, and still misses a limit of 200.
+- A chance has at most 18 decimal places, and a weight or a limit at most 9. One with more is
+  refused, and never rounded. A limit is at least 1, and a weight may be negative.
+- Naming a band twice in a rule, or a rule twice in a set, is refused as a likely slip.
+- A replay needs a whole valid plan, though it doesn't use the chances or the limit.
+- A replay refuses a line that isn't a weight if it comes before the stop, and reads nothing after
+  the stop.

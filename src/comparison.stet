@@ -5,18 +5,33 @@ import ./bands { Band }
 import ./chain
 import ./fraction { Fraction }
 import ./plan { Limit, Plan, Readings, RuleSet }
-import ./recommend { Outlook }
+import ./recommend { Outlook, is_best, meets }
 
 pub data Candidate { name: Text, histories: Size, states: Size, outlook: Outlook }
 
 // `recommended` is a position in `candidates`.
-pub data Comparison { candidates: List<Candidate>, limit: Limit, recommended: Size? }
+pub type Comparison {
+  pub readonly candidates: List<Candidate>,
+  pub readonly limit: Limit,
+  pub readonly recommended: Size?,
+}
+  // The recommended set is the best of all those that are listed.
+  claim is_best(@recommended, @candidates.map(candidate => candidate.outlook), as_fraction(@limit))
 
 // A chain with fewer histories than this is solved in seconds.
 pub const many_histories = 10_000
 
+// Each of the plan's sets is listed, in order, and they're held to the plan's limit.
+pub spec fn is_comparison_of(comparison: Comparison, plan: Plan) -> Bool {
+  comparison.limit == plan.limit
+    and comparison.candidates.size == plan.sets.size
+    and every at, set in plan.sets { comparison.candidates[at].name == set.name }
+}
+
 // Calls `on_large` with a set's name as soon as it's found to have many histories.
 pub fn compare(plan: Plan, on_large: fn(Str)) -> Comparison {
+  claim is_comparison_of(result, plan)
+
   candidates = plan.sets.map(set => study(set, plan.bands, () => on_large(set.name)))
   outlooks = candidates.map(candidate => candidate.outlook)
   recommended = recommend.recommend(outlooks, as_fraction(plan.limit))
@@ -24,10 +39,14 @@ pub fn compare(plan: Plan, on_large: fn(Str)) -> Comparison {
 }
 
 pub fn Comparison.meets_limit(self, candidate: Candidate) -> Bool {
+  claim result == meets(candidate.outlook, as_fraction(@limit))
+
   candidate.outlook.meets_limit(as_fraction(@limit))
 }
 
 fn study(set: RuleSet, bands: [Band], on_large: fn()) -> Candidate {
+  claim result.name == set.name
+
   histories = chain.build(set.rules, bands.size, count => if count == many_histories { on_large() })
   merged = histories.merged()
   (healthy, drifting) = parallel.both_complete(
@@ -40,6 +59,8 @@ fn study(set: RuleSet, bands: [Band], on_large: fn()) -> Candidate {
 }
 
 fn as_fraction(limit: Limit) -> Fraction {
+  claim result.numerator.value() == limit.units and result.denominator.value() == 1_000_000_000
+
   one: Readings = 1
   Fraction(u64(limit.units), u64(one.units))
 }

@@ -46,6 +46,17 @@ fn warn_of_size(set_name: Str) {
 }
 
 fn compare_sets(plan_file: cli.File, options: Compare) -> Answer {
+  // The report is on the whole of the plan that was read.
+  claim if succeeds {
+    any read_plan(file) returned written {
+      file == plan_file and any comparison.compare(_, _) returned compared {
+        comparison.is_comparison_of(compared, written)
+          and result.text.starts_with(report.comparison_text(compared))
+          and result.is_bad_news == (compared.recommended is none)
+      }
+    }
+  }
+
   compared = comparison.compare(read_plan(plan_file), name => warn_of_size(name))
   var text = report.comparison_text(compared)
   if options.exact { text.add(report.exact_text(compared)) }

@@ -57,6 +57,56 @@ test "compare prints the averages, and recommends the faster set if it meets the
   })
 }
 
+// Rule sets for small_plan's bands. K in a row of a chance p averages 1/p + … + 1/p^K.
+table Known | rule: Str                | states: Int | healthy: Int | drifting: Int {
+  any_light | "1 of 1 in tiny low"     | 1           | 5            | 2
+  any_tiny  | "1 of 1 in tiny"         | 1           | 10           | 4
+  any_low   | "1 of 9 in low"          | 1           | 10           | 4
+  two_light | "2 in a row in tiny low" | 2           | 30           | 6
+  two_tiny  | "2 in a row in tiny"     | 2           | 110          | 20
+}
+
+type KnownSets = List<Known> where 1 <= it.size <= 12
+
+// Checks each row that's printed for a plan with these sets, and the recommendation under them.
+fn check_comparison(sets: [Known], limit: Int) {
+  var text = small_plan.lines()[..3].join("\n") + "\nlimit {limit}\n"
+  for at, set in sets { text.add("rule r{at}: {set.rule}\nset s{at}: r{at}\n") }
+  write_file("plan", text)
+  outcome = run_command("compare plan")
+  lines = outcome.stdout.lines()
+  var best: Int? = none
+  for at, set in sets {
+    verdict = if set.healthy >= limit { "met" } else { "missed" }
+    expect lines[3 + at].words().list().join(" ")
+      == "s{at} {set.states} {set.states} {set.healthy}.00 {set.drifting}.00 {verdict}"
+    is_faster = if best is some(leader) { set.drifting < sets[leader].drifting } else { true }
+    if set.healthy >= limit and is_faster { best = at }
+  }
+
+  expect lines[3 + sets.size..].join("\n") == match best {
+    some(at) =>
+      "\nRecommended: s{at}\nIt catches the drift in {sets[at].drifting}.00 readings on average."
+    none => "\nNo set is recommended: none meets the false alarm limit."
+  }
+
+  expect outcome.exit_code == if best is none { 1 } else { 0 }
+}
+
+test "the best set is recommended wherever it's listed" with scenarios {
+  with_tool(
+    () => for position in 0..7 {
+      var sets: List<Known> = [:two_tiny, :any_light, :two_light, :any_light, :two_tiny, :two_light]
+      sets.insert(position, :any_tiny)
+      check_comparison(sets, 10)
+    }
+  )
+}
+
+test "compare prints every set, and recommends the best of them" (sets: KnownSets) with scenarios {
+  with_tool(() => for limit in [5, 6, 10, 11, 110, 111] { check_comparison(sets, limit) })
+}
+
 test "compare says why no set is recommended" with scenarios {
   with_tool(() => {
     write_file("plan", small_plan.replace("limit 10", "limit 1000"))

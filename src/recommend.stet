@@ -15,6 +15,21 @@ pub fn Outlook.meets_limit(self, limit: Fraction) -> Bool {
   not @healthy.is_sooner_than(:finite(limit))
 }
 
+// The chosen set meets the limit and catches the drift, and no set that meets the limit catches it
+// faster. There's no choice only if no set does both.
+pub spec fn is_best(choice: Size?, outlooks: [Outlook], limit: Fraction) -> Bool {
+  chosen = choice else return every outlook in outlooks {
+    not meets(outlook, limit) or outlook.drifting is :endless
+  }
+
+  chosen < outlooks.size
+    and meets(outlooks[chosen], limit)
+    and outlooks[chosen].drifting is :finite(_)
+    and every other in outlooks {
+      if meets(other, limit) { not is_sooner(other.drifting, outlooks[chosen].drifting) }
+    }
+}
+
 // Returns the position of the set that catches the drift fastest, among those that meet the limit.
 // A tie goes to the set with the fewest false alarms, and then to the first.
 pub fn recommend(outlooks: [Outlook], limit: Fraction) -> Size? {

@@ -4,6 +4,8 @@ import ./comparison { Comparison }
 import ./replay { Replay }
 
 pub fn comparison_text(comparison: Comparison) -> Text {
+  claim result.ends_with("\n{verdict(comparison)}\n")
+
   var rows: List<List<Text>> = [["Set", "Histories", "Merged", "Healthy", "Drifting", "Limit"]]
   for candidate in comparison.candidates {
     rows.push([
@@ -23,6 +25,11 @@ pub fn comparison_text(comparison: Comparison) -> Text {
 }
 
 fn verdict(comparison: Comparison) -> Text {
+  claim match comparison.recommended {
+    some(at) => result.starts_with("Recommended: {comparison.candidates[at].name}\n")
+    none => result.starts_with("No set is recommended")
+  }
+
   if comparison.recommended is some(at) {
     best = comparison.candidates[at]
     return "Recommended: {best.name}\n"

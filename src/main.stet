@@ -2,11 +2,13 @@
 import cli
 import io
 import system
-import ./bands { Weight }
+import ./bands { Band }
 import ./comparison
+import ./log_lines { are_readings_of, read_entry }
 import ./plan { Plan }
 import ./replay { Reading, Replay }
 import ./report
+import ./rules { Rule }
 
 // Calculates how soon control chart rules will stop a filler.
 data Options { command: Command }
@@ -63,26 +65,67 @@ fn compare_sets(plan_file: cli.File, options: Compare) -> Answer {
   Answer { text, is_bad_news: compared.recommended is none }
 }
 
+// The lines of the log that have been read so far.
+spec fn lines_read() -> [List<u8>] {
+  io.Reader.read_line.calls.filter_map(call => call.result else none)
+}
+
 // Reads no further than the stop, so the log may be a pipe from a scale that's still weighing.
+fn read_log(log: cli.FileOrDash, bands: [Band], rules: [Rule]) -> Replay {
+  claim if succeeds { result.bands == bands and result.rules == rules }
+  claim if succeeds { are_readings_of(result.readings, lines_read()) }
+
+  // Those lines are all of the log so far, since it's opened once and only read by whole lines.
+  claim before io.reader_or_stdin(path) { identical(path, log.path()) }
+  claim io.reader_or_stdin.calls.size <= 1
+  claim never uses files except [io.reader_or_stdin, io.Reader.read_line]
+  claim never uses Stdin except [io.reader_or_stdin, io.Reader.read_line]
+
+  // Only the end of the log ends a replay that hasn't stopped.
+  claim if succeeds {
+    result.is_stopped() or last io.Reader.read_line returned none
+  }
+
+  var reader = io.reader_or_stdin(log.path()), replay = Replay(bands, rules), line = 0
+  while not replay.is_stopped() {
+    invariant line == lines_read().size and are_readings_of(replay.readings, lines_read())
+
+    bytes = reader.read_line() else break
+    line += 1
+    match read_entry(bytes) {
+      :weight(weight) => replay.add(Reading { line, weight })
+      :blank => {}
+      :unreadable =>
+        fail bad_line(log.text(), line, "expected one weight, with at most 9 decimal places")
+    }
+  }
+
+  replay
+}
+
 fn replay_log(plan_file: cli.File, set_name: Str, log: cli.FileOrDash) -> Answer {
+  // The log is replayed with the plan's bands and the rules of the set that was named.
+  claim before read_log(source, bands, rules) {
+    source == log and any read_plan(file) returned written {
+      file == plan_file
+        and written.bands == bands
+        and any set in written.sets { set.name == set_name and set.rules == rules }
+    }
+  }
+
+  claim if succeeds {
+    any read_log(_, _, _) returned replay {
+      result.text == report.replay_text(replay) and result.is_bad_news == replay.is_stopped()
+    }
+  }
+
   Plan { bands, sets, .. } = read_plan(plan_file)
   set = sets.first_where(set => set.name == set_name) else {
     names = sets.map(set => set.name).join(", ")
     fail BadInput { message: "the plan has no set named {set_name}, only {names}" }
   }
 
-  var reader = io.reader_or_stdin(log.path()), replay = Replay(bands, set.rules), line = 0
-  while not replay.is_stopped() {
-    bytes = reader.read_line() else break
-    line += 1
-    text = bytes.utf8_lossy()
-    entry = plan.without_comment(text)
-    if entry.is_empty() { continue }
-    weight = Weight.read(entry)
-      else fail bad_line(log.text(), line, "expected one weight, with at most 9 decimal places")
-    replay.add(Reading { line, weight })
-  }
-
+  replay = read_log(log, bands, set.rules)
   Answer { text: report.replay_text(replay), is_bad_news: replay.is_stopped() }
 }
 

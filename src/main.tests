@@ -197,6 +197,80 @@ test "a replay stops at the first reading that completes a pattern" (cans: List<
   })
 }
 
+// Weights that are differences from the target, so that a sign or a last digit decides the band.
+const signed_plan = """
+  band under: below -2  healthy 0.1   drifting 0.5
+  band near:  up to 2   healthy rest  drifting rest
+  band over:  heavier   healthy 0.1   drifting 0
+  rule two_under: 2 of 3 in under
+  rule two_over: 2 in a row in over
+  set first: two_over
+  set either: two_under two_over
+  limit 10
+  """
+
+table LogLineSample | written: Str    | printed: Str   | band: Str {
+  negative          | "-3"            | "-3"           | "under"
+  just_under        | "-2.000000001"  | "-2.000000001" | "under"
+  low_edge          | "-2.0"          | "-2"           | "near"
+  small             | " -.5\t# was 3" | "-0.5"         | "near"
+  high_edge         | "2\r"           | "2"            | "near"
+  just_over         | "+2.000000001"  | "2.000000001"  | "over"
+  exponent          | "0.3e2"         | "30"           | "over"
+  comment           | "# -3"          | ""             | ""
+  blank             | " "             | ""             | ""
+}
+
+// Returns what a replay of the set `either` has to print.
+fn expected_replay(lines: [LogLineSample]) -> Text {
+  var cans = List<LogLineSample>()
+  for at, line in lines {
+    if line.band.is_empty() { continue }
+    cans.push(line)
+    window = if line.band == "under" { 3 } else { 2 }
+    if line.band == "near" or cans.last_items(window).count(can => can.band == line.band) < 2 {
+      continue
+    }
+
+    var text = "Stop at reading {cans.size} (line {at + 1} of the log).\n"
+    text.add("  two_{line.band} fired (2 of {window}):\n")
+    for number, can in cans {
+      if number >= cans.size - window and can.band == line.band {
+        text.add("    reading {number + 1} weighs {can.printed} ({can.band})\n")
+      }
+    }
+
+    return text
+  }
+
+  "No stop in {cans.size.with_noun("reading", "readings")}.\n"
+}
+
+test "a replay takes each weight as it's written" (lines: List<LogLineSample>) with scenarios {
+  log = lines.map(line => "{line.written}\n").join("")
+  stdout = expected_replay(lines)
+  with_tool(() => {
+    write_file("plan", signed_plan)
+    expect run_command("replay plan either -", input: log)
+      == CommandResult { exit_code: if stdout.starts_with("Stop") { 1 } else { 0 }, stdout }
+  })
+}
+
+test "a weight keeps its minus sign" with scenarios {
+  with_tool(() => {
+    write_file("plan", signed_plan)
+    stdout = """
+      Stop at reading 3 (line 3 of the log).
+        two_under fired (2 of 3):
+          reading 1 weighs -3 (under)
+          reading 3 weighs -2.5 (under)
+
+      """
+    expect run_command("replay plan either -", input: "-3\n3\n-2.5\n")
+      == CommandResult { exit_code: 1, stdout }
+  })
+}
+
 test "a missing file, an unknown set and a bad plan are each explained" with scenarios {
   with_tool(() => {
     expect run_command("replay plan both log") == refused(`"log": no such file or folder`)

@@ -11,6 +11,12 @@ pub type Replay {
   pub readonly history: List<Int> = [],  // The band of each reading.
 }
   claim @history.size == @readings.size
+  // Each reading is in the lightest band that admits its weight.
+  claim every at, band in @history {
+    0 <= band < @bands.size
+      and @bands[band].top.admits(@readings[at].weight)
+      and every lighter in @bands[..band] { not lighter.top.admits(@readings[at].weight) }
+  }
   // No reading is taken after one that completes a pattern, so there's only ever one stop.
   claim every length in 0..@history.size { not completes_any(@rules, @history[..length]) }
 
@@ -46,6 +52,9 @@ pub fn Replay.fired(self) -> List<Rule> {
 
 // Returns the positions of the readings that make up a fired rule's pattern.
 pub fn Replay.pattern(self, rule: Rule) -> List<Int> {
+  claim result == range_list(max(@history.size - rule.window, 0), @history.size)
+    .filter(at => rule.bands.has(@history[at]))
+
   var positions = List<Int>()
   for at in max(@history.size - rule.window, 0)..@history.size {
     if rule.counts(@history[at]) { positions.push(at) }

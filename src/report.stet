@@ -55,6 +55,13 @@ pub fn exact_text(comparison: Comparison) -> Text {
 }
 
 pub fn replay_text(replay: Replay) -> Text {
+  spec readings = decimal_with_commas(replay.readings.size)
+  claim if replay.is_stopped() {
+    result.starts_with("Stop at reading ".bytes + readings + " ".bytes)
+  } else {
+    result.starts_with("No stop in ".bytes + readings + " ".bytes)
+  }
+
   count = replay.readings.size
   if not replay.is_stopped() {
     return "No stop in {count.with_noun("reading", "readings")}.\n"

@@ -1,0 +1,45 @@
+// What the lines of a weight log mean.
+import ./bands { Weight }
+import ./plan
+import ./replay { Reading }
+
+pub type Entry = weight(Weight) | blank | unreadable
+
+// A line holds one weight or nothing, with any spaces around it and any comment after it.
+pub spec fn entry_on(line: [u8]) -> Entry {
+  written = line.utf8_lossy().cut('#').0.trim()
+  if written.is_empty() { return :blank }
+
+  // A proof's text can be any bytes, of any length. No real line is refused here.
+  if written.size > Size.max_items() or not is_utf8(written) { return :unreadable }
+  if Weight.read(written) is some(weight) { :weight(weight) } else { :unreadable }
+}
+
+// The readings are the weights on these lines, in order, each with the number of its line. None of
+// the lines is unreadable.
+pub spec fn are_readings_of(readings: [Reading], lines: [List<u8>]) -> Bool {
+  line = lines.last() else return readings.is_empty()
+  earlier = lines[..lines.size - 1]
+  match entry_on(line) {
+    :weight(weight) => readings.last() is some(reading)
+      and reading.weight == weight
+      and reading.line == lines.size
+      and are_readings_of(readings[..readings.size - 1], earlier)
+    :blank => are_readings_of(readings, earlier)
+    :unreadable => false
+  }
+}
+
+pub fn read_entry(line: [u8]) -> Entry {
+  claim result == entry_on(line)
+
+  // Whatever weight is written in full is read as that weight, with its sign and all its digits.
+  claim every weight: Weight {
+    if line == weight.text().bytes { result == :weight(weight) }
+  }
+
+  text = line.utf8_lossy()
+  written = plan.without_comment(text)
+  if written.is_empty() { return :blank }
+  if Weight.read(written) is some(weight) { :weight(weight) } else { :unreadable }
+}

@@ -1,0 +1,18 @@
+test read_entry {
+  "-0.25"          => :weight(-0.25)
+  "\t400.5  # lid" => :weight(400.5)
+  "400#-1"         => :weight(400)
+  ""               => :blank
+  "  # 400"        => :blank
+  "400 401"        => :unreadable
+  "400,5"          => :unreadable
+  "- 3"            => :unreadable
+  "\u{2212}3"      => :unreadable
+  "400.0000000001" => :unreadable
+  "9223372037"     => :unreadable
+}
+
+test "only a comment may have bytes that aren't UTF-8" {
+  expect read_entry(['4', '#', 0xe9]) == :weight(4)
+  expect read_entry(['4', 0xe9]) == :unreadable
+}

@@ -18,8 +18,12 @@ pub type Factors {
   pivot_inverses: List<Int> = [],
 }
 
+pub spec fn Factors.size(self) -> Int { @lower.size }
+
 // Eliminates the unknowns in order. Returns none if a pivot shares a factor with the modulus.
 pub fn factor(matrix: Matrix, modulus: Modulus) -> Factors? {
+  claim if result is some(found) { found.size() == matrix.size }
+
   var factors = Factors { modulus }, sums = List.filled(matrix.size, i128(0))
   for diagonal, entries in matrix {
     for entry in entries { sums[entry.column] += entry.value }
@@ -48,6 +52,8 @@ pub fn factor(matrix: Matrix, modulus: Modulus) -> Factors? {
 
 // Returns the residues that the matrix takes to `constants`.
 pub fn Factors.solve(self, constants: [Int]) -> List<Int> {
+  claim result.size == @size()
+
   var values = List<Int>()
   for row, entries in @lower {
     values.push(residue(constants[row] - dot(entries, values), @modulus))
@@ -60,7 +66,14 @@ pub fn Factors.solve(self, constants: [Int]) -> List<Int> {
   values
 }
 
+// What an equation's left side comes to, when the unknowns have these values.
+pub spec fn left_side(entries: [Entry], values: [Int]) -> Int {
+  entries.sum(entry => entry.value * (values.get(entry.column) else 0))
+}
+
 pub fn dot(entries: [Entry], values: [Int]) -> i128 {
+  claim result == left_side(entries, values)
+
   entries.sum(entry => i128(entry.value) * values[entry.column])
 }
 

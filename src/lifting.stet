@@ -14,7 +14,8 @@ const largest_prime_modulus = (1 << 50) - 27
 // Some of the equations added together, each as often as its row is listed.
 pub spec data EquationSum { rows: List<Int>, times: Int }
 
-spec data Values { items: List<Int> }
+// Unlike a bare list in an `every`, this holds numbers of any size.
+pub spec data Values { items: List<Int> }
 
 pub spec fn sum_at(rows: [Int], numbers: [Int]) -> Int { rows.sum(row => numbers.get(row) else 0) }
 

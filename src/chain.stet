@@ -6,7 +6,7 @@ import ./memory {
   Memory, advance, all_summarize, leads_to, nothing_is_remembered_at_first, stops_on,
 }
 import ./numbering { Numbering }
-import ./rules { Rule, completes_any, has_stopped }
+import ./rules { History, Rule, completes_any, has_stopped }
 
 // For each band, the state that a reading in it leads to, or none for a stop. However many rules
 // fire, there's just that one stop.
@@ -39,9 +39,9 @@ pub spec fn is_complete(rows: [Row], band_count: Int) -> Bool {
 
 // Whatever the readings, the chain has stopped just when one of them has completed a pattern.
 pub spec fn describes(rows: [Row], rules: [Rule], band_count: Int) -> Bool {
-  is_complete(rows, band_count) and every history: [Int] {
-    if in_bands(history, band_count) {
-      (state_after(rows, history) is none) == has_stopped(rules, history)
+  is_complete(rows, band_count) and every history: History {
+    if in_bands(history.bands, band_count) {
+      (state_after(rows, history.bands) is none) == has_stopped(rules, history.bands)
     }
   }
 }

@@ -4,7 +4,7 @@
 // room for N - K misses, so once more than that have followed a hit, it can't be part of one. A
 // memory lists the hits that still can, with the newest first, and holds for each the number of
 // misses since. The rule fires when it remembers K hits.
-import ./rules { Rule, completes, completes_any, hits }
+import ./rules { History, Rule, completes, completes_any, hits }
 
 part proofs/memory
 
@@ -63,17 +63,20 @@ pub spec fn all_summarize(rules: [Rule], memories: [Memory], history: [Int]) -> 
 // After any history that has these memories, a reading in this band completes a pattern.
 pub spec fn stops_on(rules: [Rule], memories: [Memory], band: Int) -> Bool {
   opaque
-  every history: [Int] {
-    if all_summarize(rules, memories, history) { completes_any(rules, history + [band]) }
+  every history: History {
+    if all_summarize(rules, memories, history.bands) {
+      completes_any(rules, history.bands + [band])
+    }
   }
 }
 
 // After any such history, the reading completes none, and leaves the memories `next`.
 pub spec fn leads_to(rules: [Rule], memories: [Memory], band: Int, next: [Memory]) -> Bool {
   opaque
-  every history: [Int] {
-    if all_summarize(rules, memories, history) {
-      all_summarize(rules, next, history + [band]) and not completes_any(rules, history + [band])
+  every history: History {
+    if all_summarize(rules, memories, history.bands) {
+      all_summarize(rules, next, history.bands + [band])
+        and not completes_any(rules, history.bands + [band])
     }
   }
 }

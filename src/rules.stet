@@ -4,6 +4,9 @@
 // Fires when at least `needed` of the last `window` readings are in any of `bands`.
 pub data Rule { name: Text, needed: Int, window: Int, bands: List<Int> } where 1 <= needed <= window
 
+// Unlike a bare list in an `every`, this can be longer than any that would fit in memory.
+pub spec data History { bands: List<Int> }
+
 // How many of the last `window` readings the rule counts. A short history is counted whole.
 pub spec fn hits(rule: Rule, history: [Int], window: Int) -> Int {
   history.last_items(max(window, 0)).count(band => rule.bands.has(band))

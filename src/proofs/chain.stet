@@ -51,12 +51,12 @@ proof fn explored_rows_describe(
 
   claim describes(rows, rules, band_count)
 
-  prove every history: [Int] {
-    if in_bands(history, band_count) {
-      (state_after(rows, history) is none) == has_stopped(rules, history)
+  prove every history: History {
+    if in_bands(history.bands, band_count) {
+      (state_after(rows, history.bands) is none) == has_stopped(rules, history.bands)
     }
   } by {
-    state_summarizes(rules, states, rows, band_count, history)
+    state_summarizes(rules, states, rows, band_count, history.bands)
   }
 }
 
@@ -111,11 +111,11 @@ proof fn quotient_describes(
 
   claim describes(class_rows, rules, band_count)
 
-  prove every history: [Int] {
-    if in_bands(history, band_count) {
-      (state_after(class_rows, history) is none) == (state_after(rows, history) is none)
+  prove every history: History {
+    if in_bands(history.bands, band_count) {
+      (state_after(class_rows, history.bands) is none) == (state_after(rows, history.bands) is none)
     }
   } by {
-    classes_follow_states(rows, class_of, class_rows, band_count, history)
+    classes_follow_states(rows, class_of, class_rows, band_count, history.bands)
   }
 }

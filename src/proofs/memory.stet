@@ -24,7 +24,7 @@ proof fn next_agrees(
   misses: Int,
 ) {
   require summarizes(rule, memory, history), is_next(rule, memory, band, next)
-  require count >= 1, 0 <= misses <= rule.window - rule.needed
+  require 1 <= count <= Int.max_value(), 0 <= misses <= rule.window - rule.needed
 
   claim agrees(rule, next, history + [band], count, misses)
 
@@ -60,10 +60,12 @@ proof fn a_full_memory_stops(rules: [Rule], memories: [Memory], band: Int, at: I
 
   claim stops_on(rules, memories, band)
 
-  prove every history: [Int] {
-    if all_summarize(rules, memories, history) { completes_any(rules, history + [band]) }
+  prove every history: History {
+    if all_summarize(rules, memories, history.bands) {
+      completes_any(rules, history.bands + [band])
+    }
   } by {
-    next_summarizes(rules[at], memories[at], history, band, next)
+    next_summarizes(rules[at], memories[at], history.bands, band, next)
   }
 }
 
@@ -75,15 +77,17 @@ proof fn short_memories_lead_on(rules: [Rule], memories: [Memory], band: Int, ne
 
   claim leads_to(rules, memories, band, next)
 
-  prove every history: [Int] {
-    if all_summarize(rules, memories, history) {
-      all_summarize(rules, next, history + [band]) and not completes_any(rules, history + [band])
+  prove every history: History {
+    if all_summarize(rules, memories, history.bands) {
+      all_summarize(rules, next, history.bands + [band])
+        and not completes_any(rules, history.bands + [band])
     }
   } by {
     prove every i in 0..rules.size {
-      summarizes(rules[i], next[i], history + [band]) and not completes(rules[i], history + [band])
+      summarizes(rules[i], next[i], history.bands + [band])
+        and not completes(rules[i], history.bands + [band])
     } by {
-      next_summarizes(rules[i], memories[i], history, band, next[i])
+      next_summarizes(rules[i], memories[i], history.bands, band, next[i])
     }
   }
 }

@@ -1,11 +1,18 @@
 // The average number of readings until a stop, counting the one that causes it.
-import big { Nat }
+part proofs/average
+
+import big { Nat, power }
 import ./bands { Chance }
-import ./chain { Chain, describes }
+import ./chain { Chain, Row, describes, in_bands, is_complete, state_after }
 import ./fraction { Fraction, is_less }
-import ./lifting
-import ./modular { Entry, Matrix }
-import ./rules { Rule }
+import ./lifting { EquationSum, Values, is_last_unknown, isolates_last, left_sides }
+import ./modular { Entry, Matrix, left_side }
+import ./proofs/paths { slack, taken, tour_is_limit }
+import ./proofs/tour {
+  Tour, fall, falls, is_tour, onward, position_count, there_is_a_tour, value_at,
+}
+import ./rules { History, Rule, has_stopped }
+import ./run_length { Whole, approaches, capped_average, certain, is_near }
 
 // It's endless if the filler never stops.
 pub type Average = finite(Fraction) | endless
@@ -36,6 +43,8 @@ pub fn average_readings(rules: [Rule], chain: Chain, chances: [Chance]) -> Avera
   proved require describes(chain.rows, rules, chances.size)
   require chances.sum() == 1
 
+  claim if result is :finite(readings) { approaches(readings, rules, chances) }
+
   // A long enough run in one band fires any rule that counts it, whatever came before. So a stop is
   // either impossible, or certain from every state.
   if not rules.any(rule => rule.bands.any(band => chances[band] > 0)) { return :endless }
@@ -43,18 +52,41 @@ pub fn average_readings(rules: [Rule], chain: Chain, chances: [Chance]) -> Avera
   odds = smallest_odds(chances)
   total = odds.sum()
 
-  // By the matrix-tree theorem, the determinant is at most the product of the diagonal, and so is
-  // each cofactor. Cramer's rule adds up a cofactor for each state.
+  // proofs/tour.stet shows why the average's numerator and denominator are within this bound.
   size = chain.rows.size
   bound = Nat.from_u64(u64(total)).pow(size).mul(Nat.from_u64(u64(size)))
-  :finite(lifting.last_unknown(equations(chain, odds), List.filled(size, total), bound))
+  matrix = equations(chain, odds)
+  constants = List.filled(size, total)
+  readings = lifting.last_unknown(matrix, constants, bound)
+  prove every unit: Int {
+    if are_odds(odds, chances, unit) { approaches(readings, rules, chances) }
+  } by {
+    solution_is_approached(readings, matrix, constants, chain.rows, odds, unit, rules, chances)
+  }
+
+  :finite(readings)
 }
 
 // Returns the smallest whole numbers that are in proportion to the chances.
 fn smallest_odds(chances: [Chance]) -> List<Int> {
+  proved require chances.sum() == 1
+
+  claim any unit: Int { are_odds(result, chances, unit) }
+
   var common = 0
-  for chance in chances { common = common.gcd(chance.units) }
-  chances.map(chance => chance.units / common)
+  for at, chance in chances {
+    invariant common >= 0 and every done in chances[..at] { is_multiple(done.units, common) }
+
+    spec before = common
+    common = common.gcd(chance.units)
+    prove every done in chances[..at] { is_multiple(done.units, common) } by {
+      multiples_are_transitive(done.units, before, common)
+    }
+  }
+
+  odds = chances.map(chance => chance.units / common)
+  prove are_odds(odds, chances, common)
+  odds
 }
 
 // A state's average is 1 more than the mean of those that it leads to, where a stop's is 0. In
@@ -63,19 +95,41 @@ fn smallest_odds(chances: [Chance]) -> List<Int> {
 // The unknowns are the states in reverse, which puts the start last. It also eliminates the longest
 // histories first, and since few states lead to those, the matrix stays sparse.
 fn equations(chain: Chain, odds: [Int]) -> Matrix {
-  last = chain.rows.size - 1
+  proved require is_complete(chain.rows, odds.size)
+
+  claim are_equations(result, chain.rows, odds)
+
+  size = chain.rows.size
   var matrix = Matrix()
   for state, row in reverse chain.rows {
-    var entries: List<Entry> = [Entry { column: last - state, value: odds.sum() }]
-    for band, target in row {
-      next = target else continue
-      entries.push(Entry { column: last - next, value: -odds[band] })
+    invariant matrix.size == size - state and every done in state..size {
+      is_equation(matrix[size - 1 - done], size, done, chain.rows[done], odds)
     }
 
-    matrix.push(entries)
+    matrix.push(equation(size, state, row, odds))
   }
 
   matrix
+}
+
+fn equation(size: Size, state: Size, row: [Int?], odds: [Int]) -> List<Entry> {
+  proved require state < size,
+    every target in row {
+      if target is some(next) { 0 <= next < size }
+    }
+
+  claim is_equation(result, size, state, row, odds)
+
+  last = size - 1
+  var entries: List<Entry> = [Entry { column: last - state, value: odds.sum() }]
+  for band, target in row {
+    invariant is_equation(entries, size, state, row[..band], odds)
+
+    next = target else continue
+    entries.push(Entry { column: last - next, value: -odds[band] })
+  }
+
+  entries
 }
 
 pub fn Average.rounded_text(self) -> Text {

@@ -11,8 +11,10 @@ import ./proofs/paths { slack, taken, tour_is_limit }
 import ./proofs/tour {
   Tour, fall, falls, is_tour, onward, position_count, there_is_a_tour, value_at,
 }
-import ./rules { History, Rule, has_stopped }
-import ./run_length { Whole, approaches, capped_average, certain, is_near }
+import ./rules { History, Rule, has_stopped, hits }
+import ./run_length {
+  Whole, approaches, capped_average, certain, is_near, limit_has_stops, limit_is_least, never_stops,
+}
 
 // It's endless if the filler never stops.
 pub type Average = finite(Fraction) | endless
@@ -38,16 +40,42 @@ pub fn Average.is_sooner_than(self, other: Average) -> Bool {
   if other is :finite(theirs) { own.is_less_than(theirs) } else { true }
 }
 
+// This is exactly the rules' average, for a filler that has these chances.
+pub spec fn is_average(average: Average, rules: [Rule], chances: [Chance]) -> Bool {
+  match average {
+    :finite(readings) => approaches(readings, rules, chances)
+    :endless => never_stops(rules, chances)
+  }
+}
+
+// That leaves no room for an answer that's only close, or for a wrong `never`.
+pub proof fn there_is_only_one_average(a: Average, b: Average, rules: [Rule], chances: [Chance]) {
+  require is_average(a, rules, chances), is_average(b, rules, chances)
+
+  claim not is_sooner(a, b)
+
+  if a is :finite(first) {
+    if b is :finite(second) {
+      limit_is_least(first, second, rules, chances)
+    } else {
+      limit_has_stops(first, rules, chances)
+    }
+  }
+}
+
 // There's a chance for each band.
 pub fn average_readings(rules: [Rule], chain: Chain, chances: [Chance]) -> Average {
   proved require describes(chain.rows, rules, chances.size)
   require chances.sum() == 1
 
-  claim if result is :finite(readings) { approaches(readings, rules, chances) }
+  claim is_average(result, rules, chances)
 
   // A long enough run in one band fires any rule that counts it, whatever came before. So a stop is
   // either impossible, or certain from every state.
-  if not rules.any(rule => rule.bands.any(band => chances[band] > 0)) { return :endless }
+  if not rules.any(rule => rule.bands.any(band => chances[band] > 0)) {
+    proof unseen_rules_never_stop(rules, chances)
+    return :endless
+  }
 
   odds = smallest_odds(chances)
   total = odds.sum()

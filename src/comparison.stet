@@ -1,6 +1,6 @@
 // Takes each of a plan's rule sets through its chain to its averages, and picks one.
 import parallel
-import ./average { average_readings }
+import ./average { average_readings, is_average }
 import ./bands { Band }
 import ./chain
 import ./fraction { Fraction }
@@ -21,11 +21,18 @@ pub type Comparison {
 // A chain with fewer histories than this is solved in seconds.
 pub const many_histories = 10_000
 
+// The candidate has this set's name, and its exact average for each filler.
+pub spec fn is_study_of(candidate: Candidate, set: RuleSet, bands: [Band]) -> Bool {
+  candidate.name == set.name
+    and is_average(candidate.outlook.healthy, set.rules, bands.map(band => band.healthy))
+    and is_average(candidate.outlook.drifting, set.rules, bands.map(band => band.drifting))
+}
+
 // Each of the plan's sets is listed, in order, and they're held to the plan's limit.
 pub spec fn is_comparison_of(comparison: Comparison, plan: Plan) -> Bool {
   comparison.limit == plan.limit
     and comparison.candidates.size == plan.sets.size
-    and every at, set in plan.sets { comparison.candidates[at].name == set.name }
+    and every at, set in plan.sets { is_study_of(comparison.candidates[at], set, plan.bands) }
 }
 
 // Calls `on_large` with a set's name as soon as it's found to have many histories.
@@ -45,7 +52,7 @@ pub fn Comparison.meets_limit(self, candidate: Candidate) -> Bool {
 }
 
 fn study(set: RuleSet, bands: [Band], on_large: fn()) -> Candidate {
-  claim result.name == set.name
+  claim is_study_of(result, set, bands)
 
   histories = chain.build(set.rules, bands.size, count => if count == many_histories { on_large() })
   merged = histories.merged()

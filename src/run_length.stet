@@ -1,8 +1,10 @@
 // What "the average readings until a stop" means. It's defined from the rules and the bands'
 // chances alone, with no chain and no equations, and the averages are proved against it.
+part proofs/run_length
+
 import big { power }
 import ./bands { Chance }
-import ./fraction { Fraction }
+import ./fraction { Fraction, is_less }
 import ./rules { Rule, has_stopped }
 
 // A chance of 1, in a Chance's units.

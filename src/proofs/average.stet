@@ -348,3 +348,62 @@ proof fn solution_is_approached(
     tour_is_approached(answer, rows, odds, unit, rules, chances, tour)
   }
 }
+
+// No rule counts a band that the filler can produce.
+spec fn are_unseen(rules: [Rule], chances: [Chance]) -> Bool {
+  every rule in rules, band in 0..chances.size { chances[band] == 0 or not rule.bands.has(band) }
+}
+
+proof fn unseen_rules_run_to_cap(rules: [Rule], chances: [Chance], history: [Int], count: Int) {
+  require are_unseen(rules, chances), chances.sum() == 1, count >= 0
+  require every rule in rules, band in history { not rule.bands.has(band) }
+  decreases count
+
+  claim capped_average(rules, chances, history, count) == count * power(certain, count)
+
+  if count > 0 {
+    prove every rule in rules, length in 1..=history.size {
+      hits(rule, history[..length], rule.window) == 0
+    }
+
+    prove not has_stopped(rules, history)
+    later = (count - 1) * power(certain, count - 1)
+    prove every band in 0..chances.size {
+      chances[band].units * capped_average(rules, chances, history + [band], count - 1)
+        == later * chances[band].units
+    } by {
+      if chances[band] > 0 {
+        unseen_rules_run_to_cap(rules, chances, history + [band], count - 1)
+      }
+    }
+
+    chances_scale(
+      chances,
+      later,
+      band => (chances.get(band) else 0).units
+        * capped_average(rules, chances, history + [band], count - 1),
+    )
+  }
+}
+
+proof fn chances_scale(chances: [Chance], factor: Int, terms: fn(Int) -> Int) {
+  require every band in 0..chances.size { terms(band) == factor * chances[band].units }
+
+  claim range_list(0, chances.size).sum(terms) == factor * chances.sum().units
+
+  if not chances.is_empty() { chances_scale(chances[..chances.size - 1], factor, terms) }
+}
+
+proof fn unseen_rules_never_stop(rules: [Rule], chances: [Chance]) {
+  require are_unseen(rules, chances), chances.sum() == 1
+
+  claim never_stops(rules, chances)
+
+  prove every count: Whole {
+    if count.value >= 0 {
+      capped_average(rules, chances, [], count.value) == count.value * power(certain, count.value)
+    }
+  } by {
+    unseen_rules_run_to_cap(rules, chances, [], count.value)
+  }
+}

@@ -20,6 +20,12 @@ pub table Top.admits(self, weight: Weight) -> Bool {
 
 // Returns true if a band that ends at `next` has room above one that ends here.
 pub fn Top.is_under(self, next: Top) -> Bool {
+  claim if result {
+    every weight: Weight {
+      if @admits(weight) { next.admits(weight) }
+    }
+  }
+
   match (self, next) {
     (:open, _) => false
     (:below(edge) | :up_to(edge), :below(next_edge)) => edge < next_edge

@@ -20,6 +20,12 @@ type Share = given(Chance) | rest
 
 // One filler's chances, for the bands that have been read so far.
 type Column { filler: Text, shares: List<Share> = [], total: Chance = 0 }
+  claim @total.units == @shares.sum(share => given_units(share))
+  claim @shares.count(share => share is :rest) <= 1
+
+spec fn given_units(share: Share) -> Int {
+  if share is :given(chance) { chance.units } else { 0 }
+}
 
 // What the lines so far have said.
 type Draft {
@@ -37,9 +43,49 @@ fn mistake(take message: Text) -> Mistake { Mistake { message } }
 // Returns the part of a line that's before any comment.
 pub fn without_comment(line: Str) -> Str { line.cut('#').0.trim() }
 
+spec fn is_rising(tops: [Top]) -> Bool {
+  every at in 1..tops.size { tops[at - 1].is_under(tops[at]) }
+}
+
+spec fn are_defined(rules: [Rule], band_count: Int) -> Bool {
+  every rule in rules {
+    not rule.bands.is_empty() and every band in rule.bands { 0 <= band < band_count }
+  }
+}
+
+spec fn are_usable(sets: [RuleSet], band_count: Int) -> Bool {
+  every set in sets {
+    not set.rules.is_empty() and are_defined(set.rules, band_count)
+  }
+}
+
+spec fn Draft.is_consistent(self) -> Bool {
+  @band_names.size == @tops.size
+    and @healthy.shares.size == @tops.size
+    and @drifting.shares.size == @tops.size
+    and is_rising(@tops)
+    and are_defined(@rules, @tops.size)
+    and are_usable(@sets, @tops.size)
+}
+
+// Each filler's chances add up to exactly 1, the bands rise and cover every weight, and there are
+// sets, whose rules count only those bands.
+pub spec fn is_valid(plan: Plan) -> Bool {
+  plan.bands.map(band => band.healthy).sum() == 1
+    and plan.bands.map(band => band.drifting).sum() == 1
+    and is_rising(plan.bands.map(band => band.top))
+    and (plan.bands.last() is some(heaviest) and heaviest.top is :open)
+    and not plan.sets.is_empty()
+    and are_usable(plan.sets, plan.bands.size)
+}
+
 pub fn parse(text: Str) -> Plan {
+  claim if succeeds { is_valid(result) }
+
   var draft = Draft {}
   for index, line in text.trim_prefix("\u{feff}").lines() {
+    invariant draft.is_consistent()
+
     draft.add_line(without_comment(line)) catch e { fail Mistake { ..e, line: index + 1 } }
   }
 
@@ -48,6 +94,8 @@ pub fn parse(text: Str) -> Plan {
 
 // A line is `limit NUMBER`, or else `KIND NAME: WORDS`.
 fn Draft.add_line(edit self, line: Str) {
+  claim if succeeds and (old self).is_consistent() { @is_consistent() }
+
   if line.is_empty() { return }
   (head, body) = line.cut(':')
   words = (body else "").words().list()
@@ -61,6 +109,8 @@ fn Draft.add_line(edit self, line: Str) {
 }
 
 fn Draft.add_band(edit self, name: Str, words: [Str]) {
+  claim if succeeds and (old self).is_consistent() { @is_consistent() }
+
   check_new_name("band", name, @band_names)
   (top, chances) = match words {
     ["below", edge, ..] => (Top.below(parse_edge(edge)), words[2..])
@@ -82,6 +132,8 @@ fn Draft.add_band(edit self, name: Str, words: [Str]) {
 }
 
 fn Draft.add_rule(edit self, name: Str, words: [Str]) {
+  claim if succeeds and (old self).is_consistent() { @is_consistent() }
+
   check_new_name("rule", name, @rules.map(rule => rule.name))
   (needed, window, band_names) = match words {
     [count, "in", "a", "row", "in", ..] => (parse_count(count), parse_count(count), words[5..])
@@ -94,6 +146,8 @@ fn Draft.add_rule(edit self, name: Str, words: [Str]) {
 }
 
 fn Draft.add_set(edit self, name: Str, rule_names: [Str]) {
+  claim if succeeds and (old self).is_consistent() { @is_consistent() }
+
   check_new_name("set", name, @sets.map(set => set.name))
   positions = look_up("rule", rule_names, @rules.map(rule => rule.name))
   @sets.push(RuleSet { name, rules: positions.map(at => @rules[at]) })
@@ -107,6 +161,10 @@ fn Draft.set_limit(edit self, number: Str) {
 }
 
 fn Draft.finish(self) -> Plan {
+  proved require @is_consistent()
+
+  claim if succeeds { is_valid(result) }
+
   if @tops.last() is not some(:open) {
     fail mistake("the last band has to be `heavier`, so that every weight has a band")
   }
@@ -119,6 +177,8 @@ fn Draft.finish(self) -> Plan {
     Band { name: @band_names[at], top: @tops[at], healthy: healthy[at], drifting: drifting[at] }
   })
 
+  prove bands.map(band => band.healthy) == healthy and bands.map(band => band.drifting) == drifting
+  prove bands.map(band => band.top) == @tops
   Plan { bands, sets: @sets, limit }
 }
 
@@ -136,6 +196,15 @@ fn Column.add(edit self, share: Share) {
 }
 
 fn Column.chances(self) -> List<Chance> {
+  claim if succeeds { result.size == @shares.size and result.sum() == 1 }
+
+  // No chance that was written is adjusted to make them add up.
+  claim if succeeds {
+    every at, share in @shares {
+      if share is :given(chance) { result[at] == chance }
+    }
+  }
+
   if @total != 1 and not @shares.has(:rest) {
     fail mistake(
       "the {@filler} chances add up to {plain(@total)} and not 1. If that's from rounding, write "
@@ -143,7 +212,24 @@ fn Column.chances(self) -> List<Chance> {
     )
   }
 
-  @shares.map(share => if share is :given(chance) { chance } else { 1 - @total })
+  chances: List<Chance> =
+    @shares.map(share => if share is :given(chance) { chance } else { 1 - @total })
+  proof rest_adds_up(@shares, chances, (1 - @total).units)
+  chances
+}
+
+proof fn rest_adds_up(shares: [Share], chances: [Chance], rest: Int) {
+  require chances.size == shares.size
+  require every at, share in shares {
+    chances[at].units == if share is :rest { rest } else { given_units(share) }
+  }
+
+  claim chances.sum().units
+    == shares.sum(share => given_units(share)) + rest * shares.count(share => share is :rest)
+
+  if not shares.is_empty() {
+    rest_adds_up(shares[..shares.size - 1], chances[..shares.size - 1], rest)
+  }
 }
 
 fn plain(number: Proportion) -> Text { number.text().without_trailing_zeros() }
@@ -158,6 +244,12 @@ fn check_new_name(kind: Str, name: Str, taken: [Text]) {
 
 // Returns the position of each name among those that are known.
 fn look_up(kind: Str, names: [Str], known: [Text]) -> List<Int> {
+  claim if succeeds {
+    result.size == names.size and names.size > 0 and every at, position in result {
+      0 <= position < known.size and known[position] == names[at]
+    }
+  }
+
   if names.is_empty() { fail mistake("name at least one {kind}") }
   var positions = List<Int>()
   for name in names {

@@ -96,3 +96,30 @@ test "a damaged plan is read or refused, with no panic" (position: u16, new_byte
   expect plan.bands.sum(band => band.healthy.units) == 1_000_000_000_000_000_000
   expect plan.bands.sum(band => band.drifting.units) == 1_000_000_000_000_000_000
 }
+
+type PercentUnits = Int where 0 <= it <= 1_000_000_000_000_000_000
+
+test "an edge, a chance and the limit are each read as they're written" (
+  edge: Weight,
+  healthy: Chance,
+  percent: PercentUnits,
+  limit: Limit,
+) {
+  text = """
+    band low:  below {edge.text()}  healthy {healthy.text()}  drifting rest
+    band high: heavier  healthy rest  drifting {Percent.units(percent).text()}%
+    rule any: 1 of 1 in low
+    set only: any
+    limit {limit.text()}
+    """
+  plan = parse(text)
+  [low, high] = plan.bands else panic("there are two bands")
+  expect low.top == :below(edge) and plan.limit == limit
+  expect low.healthy == healthy and high.healthy == 1 - healthy
+  expect high.drifting.units == percent and low.drifting == 1 - high.drifting
+}
+
+test "an edge keeps its minus sign" {
+  bands = parse(sample.replace("398.5", "-1.5").replace("402", "-0.25")).bands
+  expect bands.map(band => band.top) == [:below(-1.5), :up_to(-0.25), :open]
+}

@@ -130,3 +130,130 @@ test "agrees exactly with a plain model" (
     (found, expected) => expect found == expected
   }
 }
+
+// The rest of this file is a second model, for chains that are too large for the first. Its states
+// say which readings in each rule's window were hits, and it solves them modulo one prime.
+const prime = (1 << 61) - 1
+
+fn product(a: Int, b: Int) -> Int { Int(i128(a) * b % prime) }
+
+fn reciprocal(number: Int) -> Int {
+  var power = 1
+  for bit in reverse 0..61 {
+    power = product(power, power)
+    if (((prime - 2) >> bit) & 1) == 1 { power = product(power, number) }
+  }
+
+  power
+}
+
+// A state's average is `readings`, plus a share of the average of each state that it leads to.
+data Step { readings: Int = 1, shares: Map<Int, Int> = Map() }
+
+fn Step.add_share(edit self, state: Int, share: Int) {
+  edit total = @shares.get_or_insert(state, 0)
+  total = (total + share) % prime
+}
+
+fn window_steps(rules: [Rule], chances: [Chance]) -> List<Step> {
+  unit = reciprocal(1_000_000_000_000_000_000)
+  var states: List<List<Int>> = [rules.map(_ => 0)], steps = List<Step>()
+  var numbers = Map.of_pairs([(states[0], 0)])
+  while steps.size < states.size {
+    var step = Step {}
+    for band, chance in chances {
+      var next = List<Int>(), fires = false
+      for at, rule in rules {
+        bits = 2 * states[steps.size][at] + if rule.bands.has(band) { 1 } else { 0 }
+        if u64(bits).count_ones() >= rule.needed { fires = true }
+        next.push(bits % (1 << (rule.window - 1)))
+      }
+
+      if fires or chance == 0 { continue }
+      number = numbers.get_or_insert(next, states.size)
+      if number == states.size { states.push(next) }
+      step.add_share(number, product(chance.units, unit))
+    }
+
+    steps.push(step)
+  }
+
+  steps
+}
+
+// Substitutes each state into the ones before it. Returns none if a state only leads to itself.
+fn average_residue(take steps: List<Step>) -> Int? {
+  loop {
+    var last = steps.pop() else panic("there's a start")
+    leaving = (prime + 1 - (last.shares.swap_remove(steps.size) else 0)) % prime
+    if leaving == 0 { return none }
+    visits = reciprocal(leaving)
+    if steps.is_empty() { return product(last.readings, visits) }
+    state = steps.size
+    for edit step in steps {
+      weight = product(step.shares.swap_remove(state) else continue, visits)
+      step.readings = (step.readings + product(weight, last.readings)) % prime
+      for next, share in last.shares { step.add_share(next, product(weight, share)) }
+    }
+  }
+}
+
+fn residue_of(number: Nat) -> Int {
+  division = number.div_rem(Nat.from_u64(prime)) else panic("the prime isn't zero")
+  Int(division.remainder.to_u64() else panic("it's below the prime"))
+}
+
+fn check_against_windows(rules: [Rule], chances: [Chance]) {
+  expected = average_residue(window_steps(rules, chances))
+  match average_of(rules, chances) {
+    :finite(found) => {
+      expect expected is some(residue)
+        and product(residue, residue_of(found.denominator)) == residue_of(found.numerator)
+      expect found.numerator.gcd(found.denominator) == Nat.from_u64(1)
+    }
+    :endless => expect expected is none
+  }
+}
+
+type UpToSeven = Int where 1 <= it <= 7
+
+// The smaller number is how many are needed, and the larger is the window.
+data WideRule { a: UpToSeven, b: UpToSeven, counts: [Bool; 5] }
+
+type WideRules = List<WideRule>
+  where 1 <= it.size <= 4 and it.sum(rule => max(rule.a, rule.b)) <= 14
+
+test "agrees exactly with a model of windows, for chances with 18 places" (
+  drawn: WideRules,
+  cuts: [Chance; 4],
+) {
+  edges: List<Chance> = [Chance(0)] + cuts.sorted() + [Chance(1)]
+  chances = List.filled_by(5, at => Chance.of(edges[at + 1] - edges[at]) else panic("they rise"))
+  rules = drawn.map(rule => {
+    bands = [0, 1, 2, 3, 4].filter(band => rule.counts[band])
+    Rule { name: "", needed: min(rule.a, rule.b), window: max(rule.a, rule.b), bands }
+  })
+
+  check_against_windows(rules, chances)
+}
+
+test "agrees exactly with that model on Western Electric rules, and on wide windows" {
+  check_against_windows(western_electric([1, each(2, 3, 4)]), each(on_target, shifted))
+  check_against_windows(
+    [in_first_band(each(2, 5, 8), 9)],
+    [0.123456789012345678, 0.876543210987654322],
+  )
+}
+
+test "it's `never` just when no band that a rule counts can occur" {
+  rules = [
+    Rule { name: "", needed: 2, window: 3, bands: [0, 2] },
+    Rule { ..in_first_band(3, 3), bands: [3] },
+  ]
+  for band in 0..5 {
+    var chances: List<Chance> = [0, 0.999999999999999999, 0, 0, 0]
+    chances[band] = if band == 1 { 1 } else { 0.000000000000000001 }
+    expect (average_of(rules, chances) is :endless) == (band == 1 or band == 4)
+    check_against_windows(rules, chances)
+  }
+}

@@ -1,5 +1,5 @@
 // Fractions of any size that aren't negative.
-import big { Nat }
+import big { Integer, Nat }
 
 pub data Fraction { numerator: Nat, denominator: Nat } where not denominator.is_zero()
 
@@ -17,11 +17,18 @@ pub fn Fraction.is_less_than(self, other: Fraction) -> Bool {
   @numerator.mul(other.denominator).compare(other.numerator.mul(@denominator)) < 0
 }
 
+fn Fraction.hundredths(self) -> Integer {
+  // It's the nearest, and a half is rounded up.
+  spec error = result.value() * @denominator.value() - 100 * @numerator.value()
+  claim -@denominator.value() < 2 * error <= @denominator.value()
+
+  @numerator.to_integer().mul_int(100).div_rounded(@denominator.to_integer(), :half_up)
+    else panic("a denominator isn't zero")
+}
+
 // Returns the number to the nearest hundredth, as in 1,234.50.
 pub fn Fraction.rounded_text(self) -> Text {
-  hundredths = @numerator.to_integer().mul_int(100).div_rounded(@denominator.to_integer(), :half_up)
-    else panic("a denominator isn't zero")
-  digits = hundredths.decimal().pad_start(3, '0')
+  digits = @hundredths().decimal().pad_start(3, '0')
   point = digits.size - 2
   "{digits[..point]}.{digits[point..]}".with_commas()
 }
@@ -36,3 +43,11 @@ expect Fraction(1, 3).rounded_text() == "0.33"
 expect Fraction(1005, 1000).rounded_text() == "1.01"
 expect Fraction(999_999_999, 1000).rounded_text() == "1,000,000.00"
 expect Fraction(7, 2).exact_text() == "7/2" and Fraction(7, 1).exact_text() == "7"
+
+test "the rounded text reads back as the nearest hundredth" (numerator: u32, denominator: u32) {
+  if denominator == 0 { return }
+  (whole, some(places)) =
+    Fraction(numerator, denominator).rounded_text().cut('.') else panic("there's a point")
+  hundredths = (200 * Int(numerator) + denominator) / (2 * Int(denominator))
+  expect whole == (hundredths / 100).with_commas() and places == (hundredths % 100).zero_pad(2)
+}

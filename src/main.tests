@@ -91,6 +91,13 @@ fn check_comparison(sets: [Known], limit: Int) {
   }
 
   expect outcome.exit_code == if best is none { 1 } else { 0 }
+
+  var stdout = outcome.stdout + "\nExact averages:\n"
+  for at, set in sets {
+    stdout.add("s{at} healthy {set.healthy}\ns{at} drifting {set.drifting}\n")
+  }
+
+  expect run_command("compare plan --exact") == CommandResult { ..outcome, stdout }
 }
 
 test "the best set is recommended wherever it's listed" with scenarios {
@@ -154,6 +161,25 @@ test "two rules that fire on the same reading cause one stop" with scenarios {
 
       """
     expect run_command("replay plan both log") == CommandResult { exit_code: 1, stdout }
+  })
+}
+
+test "however many rules fire on one reading, each is listed under the one stop" with scenarios {
+  var text = "", stdout = "Stop at reading 2 (line 2 of the log).\n"
+  numbers = List.filled_by(9, at => at + 2)
+  for n in numbers { text.add("band b{n}: below {n} healthy 0.1 drifting 0.1\n") }
+  text.add("band top: heavier healthy rest drifting rest\n")
+  for n in numbers {
+    text.add("rule r{n}: 2 of {n} in {numbers.map(band => "b{band}").join(" ")}\n")
+    stdout.add("  r{n} fired (2 of {n}):\n")
+    stdout.add("    reading 1 weighs 9.5 (b10)\n    reading 2 weighs 1 (b2)\n")
+  }
+
+  text.add("set all: {numbers.map(n => "r{n}").join(" ")}\nlimit 1\n")
+  with_tool(() => {
+    write_file("plan", text)
+    expect run_command("replay plan all -", input: "9.5\n1\n1\n")
+      == CommandResult { exit_code: 1, stdout }
   })
 }
 

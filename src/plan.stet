@@ -148,6 +148,14 @@ fn Draft.add_rule(edit self, name: Str, words: [Str]) {
 fn Draft.add_set(edit self, name: Str, rule_names: [Str]) {
   claim if succeeds and (old self).is_consistent() { @is_consistent() }
 
+  // The new set has just the rules that it names.
+  claim if succeeds {
+    @sets.last() is some(set)
+      and set.name == name
+      and set.rules.size == rule_names.size
+      and every at, rule in set.rules { rule.name == rule_names[at] and @rules.has(rule) }
+  }
+
   check_new_name("set", name, @sets.map(set => set.name))
   positions = look_up("rule", rule_names, @rules.map(rule => rule.name))
   @sets.push(RuleSet { name, rules: positions.map(at => @rules[at]) })

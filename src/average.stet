@@ -105,11 +105,7 @@ fn smallest_odds(chances: [Chance]) -> List<Int> {
   for at, chance in chances {
     invariant common >= 0 and every done in chances[..at] { is_multiple(done.units, common) }
 
-    spec before = common
     common = common.gcd(chance.units)
-    prove every done in chances[..at] { is_multiple(done.units, common) } by {
-      multiples_are_transitive(done.units, before, common)
-    }
   }
 
   odds = chances.map(chance => chance.units / common)

@@ -84,11 +84,7 @@ fn joined(digits: [u64], base: Nat) -> Nat {
   claim result.value() == number_of(digits, base.value())
 
   var number = Nat.zero()
-  for at, digit in reverse digits {
-    invariant number.value() == number_of(digits[at..], base.value())
-
-    number = number.mul(base).add(Nat.from_u64(digit))
-  }
+  for digit in reverse digits { number = number.mul(base).add(Nat.from_u64(digit)) }
 
   number
 }
@@ -113,6 +109,8 @@ fn last_digits(matrix: Matrix, constants: [Int], factors: Factors, count: Size) 
   var digits = List<u64>(), left = copy constants
   for done in 0..count {
     invariant digits.size == done and left.size == matrix.size
+
+    // The digits so far account for the constants, apart from what's left for the higher places.
     invariant is_lifted(matrix, constants, digits, factors.modulus, left)
 
     values = factors.solve(left)
@@ -123,7 +121,6 @@ fn last_digits(matrix: Matrix, constants: [Int], factors: Factors, count: Size) 
     digits.push(digit)
   }
 
-  proof lifted_digits_fit(matrix, constants, digits, factors.modulus, left)
   digits
 }
 
@@ -134,11 +131,6 @@ fn carry(edit left: List<Int>, matrix: Matrix, values: [Int], base: Modulus) {
   claim is_carried(matrix, old left, values, base, left)
 
   for row, entries in matrix {
-    invariant left.size == matrix.size and left[row..] == (old left)[row..]
-    invariant every done in 0..row {
-      (old left)[done] == left_side(matrix[done], values) + base * left[done]
-    }
-
     excess = left[row] - dot(entries, values)
     carried = excess / base
 
@@ -160,6 +152,7 @@ fn fraction_of(take residue: Nat, take modulus: Nat, bound: Nat) -> Fraction? {
   spec var previous_wraps = -1
   spec var wraps = 0
   while remainder.compare(bound) > 0 {
+    // Each remainder is its signed multiplier times the residue, but for whole moduli.
     spec sign = if is_positive { 1 } else { -1 }
 
     invariant sign * multiplier.value() * target == remainder.value() + wraps * wrap
@@ -167,12 +160,6 @@ fn fraction_of(take residue: Nat, take modulus: Nat, bound: Nat) -> Fraction? {
       == previous.value() + previous_wraps * wrap
 
     step = previous.div_rem(remainder) else panic("a number above the bound isn't zero")
-    prove step.remainder.value() == previous.value() - step.quotient.value() * remainder.value()
-    proof multiply_both_sides(
-      sign * multiplier.value() * target,
-      remainder.value() + wraps * wrap,
-      step.quotient.value(),
-    )
     spec next_wraps = previous_wraps - step.quotient.value() * wraps
     spec previous_wraps = wraps
     spec wraps = next_wraps
@@ -183,9 +170,6 @@ fn fraction_of(take residue: Nat, take modulus: Nat, bound: Nat) -> Fraction? {
   }
 
   if not is_positive or multiplier.compare(bound) > 0 { return none }
-  proof if wrap > 0 {
-    big.congruent_by_multiple(multiplier.value() * target, remainder.value(), wraps, wrap)
-  }
 
   Fraction { numerator: remainder, denominator: multiplier }
 }

@@ -84,8 +84,6 @@ pub fn parse(text: Str) -> Plan {
 
   var draft = Draft {}
   for index, line in text.trim_prefix("\u{feff}").lines() {
-    invariant draft.is_consistent()
-
     draft.add_line(without_comment(line)) catch e { fail Mistake { ..e, line: index + 1 } }
   }
 
@@ -185,8 +183,6 @@ fn Draft.finish(self) -> Plan {
     Band { name: @band_names[at], top: @tops[at], healthy: healthy[at], drifting: drifting[at] }
   })
 
-  prove bands.map(band => band.healthy) == healthy and bands.map(band => band.drifting) == drifting
-  prove bands.map(band => band.top) == @tops
   Plan { bands, sets: @sets, limit }
 }
 

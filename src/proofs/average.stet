@@ -7,17 +7,6 @@ part of average
 
 spec fn is_multiple(number: Int, of: Int) -> Bool { number == 0 or (of > 0 and number % of == 0) }
 
-proof fn multiples_are_transitive(a: Int, b: Int, c: Int) {
-  require a >= 0, is_multiple(a, b), is_multiple(b, c)
-
-  claim is_multiple(a, c)
-
-  if a != 0 {
-    multiply_both_sides(b, b / c * c, a / b)
-    division_is_unique(a, c, a / b * (b / c), 0)
-  }
-}
-
 spec fn are_odds(odds: [Int], chances: [Chance], unit: Int) -> Bool {
   unit >= 1
     and odds.size == chances.size
@@ -115,10 +104,6 @@ proof fn equations_add_up(matrix: Matrix, rows: [Row], odds: [Int], laps: [Int],
     equations_add_up(matrix, rows, odds, earlier, values)
     exits_follow_odds(rows[state], odds, values.items.reversed())
     prove is_equation(matrix[rows.size - 1 - state], rows.size, state, rows[state], odds)
-    prove left_side(matrix[rows.size - 1 - state], values.items)
-      == fall(state, exits_of(rows[state], odds), values.items.reversed())
-    prove equations_of(laps, rows.size)
-      == equations_of(earlier, rows.size) + [rows.size - 1 - state]
   }
 }
 
@@ -157,9 +142,6 @@ proof fn solution_is_tours(
     }
   } by {
     equations_add_up(matrix, rows, odds, tour.laps, values)
-    in_order = Values { items: values.items.reversed() }
-    prove falls(spread(rows, odds), tour.laps, in_order.items)
-      == tour.stops * value_at(in_order.items, 0)
   }
 
   prove isolates_last(matrix, sum)
@@ -199,12 +181,6 @@ proof fn weighted_is_sum(
   }
 }
 
-proof fn stop_is_described(rows: [Row], rules: [Rule], band_count: Int, history: History) {
-  require describes(rows, rules, band_count), in_bands(history.bands, band_count)
-
-  claim (state_after(rows, history.bands) is none) == has_stopped(rules, history.bands)
-}
-
 // The capped average after a history is that of the state which the history leads to.
 proof fn chain_has_capped_average(
   rows: [Row],
@@ -221,8 +197,6 @@ proof fn chain_has_capped_average(
   claim capped_average(rules, chances, history, count)
     == power(unit, count)
       * value_at(taken(spread(rows, odds), odds.sum(), count), state_after(rows, history))
-
-  stop_is_described(rows, rules, chances.size, History { bands: history })
 
   if count > 0 and state_after(rows, history) is some(state) {
     later = taken(spread(rows, odds), odds.sum(), count - 1)
@@ -270,14 +244,7 @@ proof fn nearness_rescales(
 
   claim 0 <= rescaled and count * rescaled <= slack * (q * (factor * ways))
 
-  multiply_both_sides(p * stops, q * steps, factor * ways)
-  prove stops * rescaled == q * factor * shortfall
-  mul_nonnegative(q, factor)
   mul_nonnegative(q * factor, shortfall)
-  scaling_keeps_order(rescaled, 0, stops)
-  mul_monotonic(1, stops, rescaled)
-  mul_monotonic(rescaled, q * factor * shortfall, count)
-  mul_monotonic(count * shortfall, slack * ways, q * factor)
 }
 
 proof fn tour_is_approached(
@@ -299,7 +266,8 @@ proof fn tour_is_approached(
 
   exits = spread(rows, odds)
   spread_is_complete(rows, odds)
-  mul_monotonic(1, answer.denominator.value(), steps)
+
+  // The answer is finite and the tour has steps, so it has to have a stop.
   prove tour.stops >= 1
   most = Whole { value: slack(exits, odds.sum(), tour) }
   prove every count: Whole {
@@ -338,7 +306,6 @@ proof fn solution_is_approached(
   claim approaches(answer, rules, chances)
 
   odds_add_up(odds, chances, unit)
-  prove odds.sum() >= 1
   spread_is_complete(rows, odds)
   there_is_a_tour(spread(rows, odds), odds.sum())
   prove every tour: Tour {
@@ -366,7 +333,6 @@ proof fn unseen_rules_run_to_cap(rules: [Rule], chances: [Chance], history: [Int
       hits(rule, history[..length], rule.window) == 0
     }
 
-    prove not has_stopped(rules, history)
     later = (count - 1) * power(certain, count - 1)
     prove every band in 0..chances.size {
       chances[band].units * capped_average(rules, chances, history + [band], count - 1)

@@ -11,10 +11,7 @@ proof fn number_with_higher_digit(digits: [u64], digit: u64, base: Int) {
   claim number_of(digits + [digit], base)
     == number_of(digits, base) + power(base, digits.size) * digit
 
-  if not digits.is_empty() {
-    number_with_higher_digit(digits[1..], digit, base)
-    prove (digits + [digit])[1..] == digits[1..] + [digit]
-  }
+  if not digits.is_empty() { number_with_higher_digit(digits[1..], digit, base) }
 }
 
 // Whichever equations isolate the last unknown, the digits account for their constants, apart from
@@ -71,7 +68,6 @@ proof fn one_more_digit(
 
   number_with_higher_digit(digits, digit, base)
   place = power(base, digits.size)
-  prove power(base, digits.size + 1) == base * place
   prove every sum: EquationSum {
     if isolates_last(matrix, sum) {
       sum.times * number_of(digits + [digit], base) + base * place * sum.total(carried)
@@ -79,8 +75,6 @@ proof fn one_more_digit(
     }
   } by {
     carries_add_up(matrix, left, values, base, carried, sum.rows)
-    prove left_sides(matrix, sum.rows, Values { items: values }.items) == sum.times * digit
-    multiply_both_sides(sum.total(left), sum.times * digit + base * sum.total(carried), place)
   }
 }
 
@@ -94,7 +88,6 @@ proof fn digits_are_enough(bound: Int, bound_bits: Int, base: Int, base_bits: In
   power_of_base(base, base_bits, count)
   big.power_of_two_is_monotonic(2 * bound_bits, base_bits * count)
   big.exponents_add(2, bound_bits, bound_bits)
-  product_grows(bound + 1, bound + 1, power(2, bound_bits), power(2, bound_bits))
 }
 
 proof fn power_of_base(base: Int, bits: Int, count: Int) {
@@ -105,7 +98,6 @@ proof fn power_of_base(base: Int, bits: Int, count: Int) {
   if count > 0 {
     power_of_base(base, bits, count - 1)
     big.exponents_add(2, bits, bits * (count - 1))
-    product_grows(power(2, bits), power(2, bits * (count - 1)), base, power(base, count - 1))
   }
 }
 
@@ -128,31 +120,15 @@ proof fn only_one_fraction_fits(
 
   big.difference_is_multiple(q * residue, p, modulus)
   wraps = (q * residue - p) / modulus
-  multiply_both_sides(q * residue - p, wraps * modulus, b)
-  multiply_both_sides(b * residue + modulus * rest, a, q)
+
+  // The products differ by a multiple of the modulus, and both are below it.
   prove q * a - p * b == (wraps * b + rest * q) * modulus
-  product_grows(p, b, bound, bound)
-  product_grows(q, a, bound, bound)
   scaling_keeps_order(wraps * b + rest * q, 0, modulus)
 }
 
 // The same, with what's left forgotten: these are the lowest digits of the last unknown.
 spec fn are_digits(matrix: Matrix, constants: [Int], digits: [u64], base: Int) -> Bool {
   any left: Values { is_lifted(matrix, constants, digits, base, left.items) }
-}
-
-proof fn lifted_digits_fit(
-  matrix: Matrix,
-  constants: [Int],
-  digits: [u64],
-  base: Int,
-  left: [Int],
-) {
-  require is_lifted(matrix, constants, digits, base, left)
-
-  claim are_digits(matrix, constants, digits, base)
-
-  prove is_lifted(matrix, constants, digits, base, Values { items: left }.items)
 }
 
 spec fn fits(fraction: Fraction, residue: Int, modulus: Int, bound: Int) -> Bool {

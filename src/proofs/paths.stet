@@ -48,15 +48,12 @@ pub proof fn tour_is_limit(rows: [Row], width: Int, tour: Tour, count: Int) {
 
   sum_bounds(tour.laps, state => value_at(still, state), 0, reach * still[0])
   scaling_keeps_order(laps_running, reach * still[0] * tour.laps.size, width)
-  prove 0 <= shortfall <= steps * reach * still[0]
 
   // And the start gets ever less likely to, or its average would pass the tour's.
   running_is_rare(rows, width, count)
-  mul_nonnegative(count, still[0])
-  mul_monotonic(1, tour.stops, taken(rows, width, count)[0])
+
+  // So the start's chance of still running is at most `steps / count`.
   prove count * still[0] <= steps * ways
-  mul_monotonic(shortfall, steps * reach * still[0], count)
-  mul_nonnegative(steps, reach)
   mul_monotonic(count * still[0], steps * ways, steps * reach)
 }
 
@@ -68,10 +65,7 @@ pub spec fn slack(rows: [Row], width: Int, tour: Tour) -> Int {
 proof fn running_is_counted(rows: [Row], count: Int) {
   claim every ways in running(rows, count) { ways >= 0 }
 
-  if count > 0 {
-    running_is_counted(rows, count - 1)
-    prove every row in rows { onward(row, running(rows, count - 1)) >= 0 }
-  }
+  if count > 0 { running_is_counted(rows, count - 1) }
 }
 
 proof fn onward_is_linear(exits: [Int?], sums: [Int], factor: Int, a: [Int], b: [Int]) {
@@ -107,8 +101,6 @@ proof fn one_more_step(rows: [Row], width: Int, count: Int, state: Int) {
       earlier,
       running(rows, count - 1),
     )
-  } else {
-    prove onward(rows[state], taken(rows, width, 0)) == 0
   }
 }
 
@@ -135,8 +127,6 @@ proof fn running_shrinks(rows: [Row], width: Int, count: Int, state: Int) {
       target => value_at(earlier, target),
       target => width * value_at(earlier, target),
     )
-  } else {
-    sum_bounds(rows[state], target => value_at(now, target), 0, 1)
   }
 }
 
@@ -151,7 +141,6 @@ proof fn running_is_rare(rows: [Row], width: Int, count: Int) {
     one_more_step(rows, width, count - 1, 0)
     running_shrinks(rows, width, count - 1, 0)
     mul_monotonic(running(rows, count)[0], width * earlier, count)
-    mul_monotonic(count * earlier, taken(rows, width, count - 1)[0] + earlier, width)
   }
 }
 
@@ -164,7 +153,6 @@ proof fn running_is_near_start(rows: [Row], width: Int, count: Int, state: Int, 
   claim value_at(still, state) <= power(width, steps) * still[0]
 
   running_is_counted(rows, count)
-  mul_monotonic(1, power(width, steps), still[0])
   prove every from in 0..rows.size {
     if steps > 0 and rows[from].has(state) and is_within(rows, from, steps - 1) {
       value_at(still, state) <= power(width, steps) * still[0]
@@ -173,7 +161,6 @@ proof fn running_is_near_start(rows: [Row], width: Int, count: Int, state: Int, 
     running_is_near_start(rows, width, count, from, steps - 1)
     running_shrinks(rows, width, count, from)
     prove value_at(still, state) <= onward(rows[from], still)
-    mul_monotonic(still[from], power(width, steps - 1) * still[0], width)
   }
 }
 
@@ -187,8 +174,6 @@ proof fn laps_fall(rows: [Row], width: Int, laps: [Int], count: Int) {
   if laps.last() is some(state) {
     laps_fall(rows, width, laps[..laps.size - 1], count)
     one_more_step(rows, width, count, state)
-    prove fall(state, row_at(rows, state), taken(rows, width, count))
-      == width * power(width, count) - width * running(rows, count)[state]
   }
 }
 

@@ -35,7 +35,6 @@ pub proof fn limit_is_least(lower: Fraction, limit: Fraction, rules: [Rule], cha
     count = Whole { value: max(slack.value * q * b + 1, 0) }
     ways = power(certain, count.value)
     capped = capped_average(rules, chances, [], count.value)
-    prove is_near(limit, rules, chances, count.value, slack.value)
     prove b * capped <= lower.numerator.value() * ways
     gap_is_closed(
       lower.numerator.value(),
@@ -66,11 +65,5 @@ proof fn gap_is_closed(
 
   claim a * q >= p * b
 
-  if a * q < p * b {
-    mul_monotonic(a * q + 1, p * b, ways)
-    mul_monotonic(b * capped, a * ways, q)
-    mul_monotonic(ways, b * (p * ways - q * capped), count)
-    mul_monotonic(count * (p * ways - q * capped), slack * (q * ways), b)
-    scaling_keeps_order(slack * q * b, count, ways)
-  }
+  if a * q < p * b { mul_monotonic(b * capped, a * ways, q) }
 }

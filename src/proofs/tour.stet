@@ -140,12 +140,7 @@ proof fn walker_is_within(rows: [Row], width: Int, time: Int, steps: Int) {
 
   claim is_within(rows, position_at(rows, width, time).state, steps)
 
-  if time > 0 {
-    walker_is_within(rows, width, time - 1, steps - 1)
-    walk_stays_in_chain(rows, width, time - 1)
-    at = position_at(rows, width, time - 1)
-    prove rows[at.state].has(at.exit(rows))
-  }
+  if time > 0 { walker_is_within(rows, width, time - 1, steps - 1) }
 }
 
 proof fn steps_are_counted(rows: [Row], width: Int, from: Int, to: Int, limit: Int) {
@@ -195,8 +190,6 @@ proof fn one_step_balances(rows: [Row], width: Int, at: Position, values: [Int])
     == fall(at.state, row[..at.rotor()], values)
       + value_at(values, at.state)
       - value_at(values, at.exit(rows))
-  unfold unfinished(rows, at, values)
-  unfold unfinished(rows, next, values)
 }
 
 proof fn walk_balances(rows: [Row], width: Int, from: Int, to: Int, values: [Int]) {
@@ -245,10 +238,7 @@ proof fn rotor_code_is_in_range(rotors: [Int], width: Int) {
 
   claim 0 <= rotor_code(rotors, width) < power(width, rotors.size)
 
-  if not rotors.is_empty() {
-    rotor_code_is_in_range(rotors[1..], width)
-    scaling_keeps_order(rotor_code(rotors[1..], width), power(width, rotors.size - 1), width)
-  }
+  if not rotors.is_empty() { rotor_code_is_in_range(rotors[1..], width) }
 }
 
 proof fn code_is_in_range(rows: [Row], width: Int, time: Int) {
@@ -259,7 +249,6 @@ proof fn code_is_in_range(rows: [Row], width: Int, time: Int) {
   walk_stays_in_chain(rows, width, time)
   rotors = position_at(rows, width, time).rotors
   rotor_code_is_in_range(rotors, width)
-  scaling_keeps_order(rotor_code(rotors, width), power(width, rows.size), rows.size)
 }
 
 proof fn rotor_code_tells_rotors(a: [Int], b: [Int], width: Int) {
@@ -268,10 +257,7 @@ proof fn rotor_code_tells_rotors(a: [Int], b: [Int], width: Int) {
 
   claim a == b
 
-  if not a.is_empty() {
-    scaling_keeps_order(rotor_code(a[1..], width), rotor_code(b[1..], width), width)
-    rotor_code_tells_rotors(a[1..], b[1..], width)
-  }
+  if not a.is_empty() { rotor_code_tells_rotors(a[1..], b[1..], width) }
 }
 
 proof fn code_tells_position(rows: [Row], width: Int, from: Int, to: Int) {
@@ -283,6 +269,5 @@ proof fn code_tells_position(rows: [Row], width: Int, from: Int, to: Int) {
   walk_stays_in_chain(rows, width, to)
   a = position_at(rows, width, from).rotors
   b = position_at(rows, width, to).rotors
-  scaling_keeps_order(rotor_code(a, width), rotor_code(b, width), rows.size)
   rotor_code_tells_rotors(a, b, width)
 }

@@ -15,12 +15,14 @@
 - **What if the only sets that meet the limit never catch the drift?** Then none is recommended.
 
 ## Rules that must always hold
-1. Replaying a weight log stops at exactly the first reading that completes a pattern.
+1. Replaying a weight log stops at exactly the first reading that completes a pattern. Its readings
+   are the log's weights, just as they're written.
 2. Rules that fire on the same reading cause one stop.
 3. The averages describe the rules that I wrote: whatever the readings, the chain stops when the
    rules do, before and after its histories are merged.
 4. The averages are exact. They're rounded only to be printed, and never to be compared.
-5. The recommended set meets my false alarm limit, and no set that meets it catches the drift faster.
+5. The recommended set meets my false alarm limit, and no set in my plan that meets it catches the
+   drift faster.
 6. A plan with a mistake in it, such as chances that don't add up to 1, is refused and not guessed at.
 
 ## Other rules

@@ -71,20 +71,41 @@ skipped.
 
 ## What's proved, and what's tested
 
-Proved, for any rules and readings:
-- The chain that's solved stops on exactly the first reading that completes a pattern, both before
-  and after its histories are merged.
-- A replay counts as stopped just when its latest reading completes a pattern, and takes no reading
-  after that. So there's one stop, and the rules that it lists as fired are just those that did.
-- Given the averages, the recommended set meets the limit and does catch the drift, and no set that
-  meets the limit catches it faster. There's a recommendation whenever any set qualifies.
+The proofs are about any answer that's given. They don't show that a run finishes, or fits in
+memory. They take Stet's own libraries as right, for big numbers, decimals and splitting lines.
 
-Checked on every run: each digit of a solution satisfies the chain's equations.
+Proved, for any rules, chances and readings:
+- **The averages are exact,** given the checks under "Checked on every run". Each is the limit of the
+  average readings until a stop, as a cap on the readings is raised. It's `never` just when the
+  filler is certain to run for ever. src/run_length.stet defines that from the rules and the chances
+  alone, so the proof covers setting up the equations, and turning their digits into a fraction. An
+  average is rounded to the nearest hundredth for printing, with a half rounded up.
+- **The chain** that's solved stops on exactly the first reading that completes a pattern, both
+  before and after its histories are merged.
+- **The recommendation.** `compare` reports on every set of the plan that it read, in order, each
+  with its own averages. The set that the report names meets the plan's limit and does catch the
+  drift, and no set that meets the limit catches it faster. There's a recommendation whenever any
+  set qualifies.
+- **A replay's readings** are the weights on the log's lines, in order, with their signs and all
+  their digits. None is skipped, and a line that isn't a weight, a comment or blank is never passed
+  over. Each is in the lightest band that admits it.
+- **A replay's stop.** It uses the rules of the set that you name, and goes on until a reading
+  completes a pattern or the log ends. It takes no reading after that, so there's one stop, and the
+  report gives that reading's number. The rules that it finds to have fired are just those that did.
+- **A plan that's accepted** has chances that add up to exactly 1 for each filler, bands that rise
+  and cover every weight, and at least one set, whose rules count only those bands.
+
+Checked on every run, with a panic and no answer if the check fails:
+- Each digit of a solution satisfies the chain's equations. Finding the digits isn't proved.
+- The digits give a positive fraction that's within the size that the average is proved to have.
 
 Only tested:
-- Setting up those equations, and turning the digits into a fraction. The averages equal a plain
-  model's on generated rules, and match those that Champ and Woodall published for the Western
-  Electric rules.
+- That those checks pass, and that a fraction is in its lowest terms. The averages equal two plain
+  models' on generated plans, of up to four rules, five bands, windows of seven and chances with 18
+  places. They also match those that Champ and Woodall published for the Western Electric rules.
 - That merging leaves no two equivalent states, and how a tie between sets is broken.
-- Reading plans and logs, which side of a band's edge a weight falls on, passing each step's result
-  to the next, and the printed reports.
+- That a plan's words are read as they're meant, that a valid plan or log is accepted, and that a
+  plan's other mistakes are refused.
+- Which side of a band's edge a weight falls on, and that a replay reads no line after its stop.
+- The rest of what's printed: the table's cells, the text of each number, and the rules and readings
+  that are listed under a stop. So are the command line, writing the report and the exit codes.

@@ -34,6 +34,14 @@ fn bad_line(source: Str, line: Int, message: Str) -> BadInput {
 }
 
 fn read_plan(file: cli.File) -> Plan {
+  // The plan is what the whole of the file's text says.
+  claim if succeeds {
+    any io.read_text(path, _) returned text {
+      identical(path, file.path())
+        and any plan.parse(source) returned parsed { source == text and parsed == result }
+    }
+  }
+
   plan.parse(io.read_text(file.path())) catch plan.Mistake(mistake) {
     if mistake.line is some(line) { fail bad_line(file.text(), line, mistake.message) }
     fail BadInput { message: "{file.text()}: {mistake.message}" }

@@ -200,6 +200,26 @@ test "a bad line is refused before the stop, and isn't read after it" with scena
   })
 }
 
+const run_together =
+  "several lines have run together. Save the file with Unix (LF) or Windows (CR LF) line endings"
+
+test "a comment doesn't hide the weights after it, in a log whose lines end with CR"
+    with scenarios {
+  with_tool(() => {
+    write_file("log", "# Monday\r400\r380\r")
+    expect run_command("replay plan both log") == refused("log, line 1: {run_together}")
+    write_file("log", "400\n399  # new lid\r380\n400\n")
+    expect run_command("replay plan both log") == refused("log, line 2: {run_together}")
+  })
+}
+
+test "a comment that ends with CR doesn't hide the set after it" with scenarios {
+  with_tool(() => {
+    write_file("plan", small_plan.replace("\nset both", "  # as it is today\rset both"))
+    expect run_command("compare plan") == refused("plan, line 6: {run_together}")
+  })
+}
+
 table Can | weight: Str {
   tiny    | "389.9"
   low     | "390"

@@ -38,6 +38,9 @@ pub fn read_entry(line: [u8]) -> Entry {
     if line == weight.text().bytes { result == :weight(weight) }
   }
 
+  // No weight is lost in a comment on the line above it.
+  claim if result is :weight(_) | :blank { not plan.has_inner_cr(line) }
+
   text = line.utf8_lossy()
   written = plan.without_comment(text)
   if written.is_empty() { return :blank }

@@ -43,6 +43,9 @@ fn mistake(take message: Text) -> Mistake { Mistake { message } }
 // Returns the part of a line that's before any comment.
 pub fn without_comment(line: Str) -> Str { line.cut('#').0.trim() }
 
+// A CR comes between two things that are written, so its writer meant this as more than one line.
+pub spec fn has_inner_cr(line: [u8]) -> Bool { line.trim().has('\r') }
+
 spec fn is_rising(tops: [Top]) -> Bool {
   every at in 1..tops.size { tops[at - 1].is_under(tops[at]) }
 }
@@ -81,6 +84,11 @@ pub spec fn is_valid(plan: Plan) -> Bool {
 
 pub fn parse(text: Str) -> Plan {
   claim if succeeds { is_valid(result) }
+
+  // No band, rule or set is lost in a comment on the line above it.
+  claim if succeeds {
+    every line in text.trim_prefix("\u{feff}").lines() { not has_inner_cr(line) }
+  }
 
   var draft = Draft {}
   for index, line in text.trim_prefix("\u{feff}").lines() {

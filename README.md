@@ -67,7 +67,8 @@ The exit code is 0 for a recommendation or a log with no stop, 1 for no recommen
 - **The limit** is the fewest readings that a healthy filler may average until a stop.
 
 Define each name before you use it. In a plan or a log, `#` begins a comment, and blank lines are
-skipped.
+skipped. Lines end with LF or CR LF. A file whose lines are parted in another way, such as by CR
+alone, is refused.
 
 ## What's proved, and what's tested
 
@@ -94,6 +95,7 @@ Proved, for any rules, chances and readings:
   report gives that reading's number. The rules that it finds to have fired are just those that did.
 - **A plan that's accepted** has chances that add up to exactly 1 for each filler, bands that rise
   and cover every weight, and at least one set, whose rules count only those bands.
+- **A comment** never hides a weight or a line of a plan that follows it after a lone CR.
 
 Checked on every run, with a panic and no answer if the check fails:
 - Each digit of a solution satisfies the chain's equations. Finding the digits isn't proved.
@@ -106,6 +108,7 @@ Only tested:
 - That merging leaves no two equivalent states, and how a tie between sets is broken.
 - That a plan's words are read as they're meant, that a valid plan or log is accepted, and that a
   plan's other mistakes are refused.
+- That rarer line endings, such as a form feed, hide nothing either.
 - Which side of a band's edge a weight falls on, and that a replay reads no line after its stop.
 - The rest of what's printed: the table's cells, the text of each number, and the rules and readings
   that are listed under a stop. So are the command line, writing the report and the exit codes.

@@ -3,10 +3,11 @@ import ./bands { Weight }
 import ./plan
 import ./replay { Reading }
 
-pub type Entry = weight(Weight) | blank | unreadable
+pub type Entry = weight(Weight) | blank | unreadable | run_together
 
 // A line holds one weight or nothing, with any spaces around it and any comment after it.
 pub spec fn entry_on(line: [u8]) -> Entry {
+  if plan.is_run_together(line) { return :run_together }
   written = line.utf8_lossy().cut('#').0.trim()
   if written.is_empty() { return :blank }
 
@@ -16,7 +17,7 @@ pub spec fn entry_on(line: [u8]) -> Entry {
 }
 
 // The readings are the weights on these lines, in order, each with the number of its line. None of
-// the lines is unreadable.
+// the lines is one that has to be refused.
 pub spec fn are_readings_of(readings: [Reading], lines: [List<u8>]) -> Bool {
   line = lines.last() else return readings.is_empty()
   earlier = lines[..lines.size - 1]
@@ -26,7 +27,7 @@ pub spec fn are_readings_of(readings: [Reading], lines: [List<u8>]) -> Bool {
       and reading.line == lines.size
       and are_readings_of(readings[..readings.size - 1], earlier)
     :blank => are_readings_of(readings, earlier)
-    :unreadable => false
+    :unreadable | :run_together => false
   }
 }
 
@@ -41,6 +42,7 @@ pub fn read_entry(line: [u8]) -> Entry {
   // No weight is lost in a comment on the line above it.
   claim if result is :weight(_) | :blank { not plan.has_inner_cr(line) }
 
+  if plan.is_run_together(line) { return :run_together }
   text = line.utf8_lossy()
   written = plan.without_comment(text)
   if written.is_empty() { return :blank }

@@ -10,9 +10,17 @@ test read_entry {
   "\u{2212}3"      => :unreadable
   "400.0000000001" => :unreadable
   "9223372037"     => :unreadable
+  "400\r401"       => :run_together
+  "# lid\r400"     => :run_together
+  "\r400 # lid\r"  => :weight(400)
 }
 
 test "only a comment may have bytes that aren't UTF-8" {
   expect read_entry(['4', '#', 0xe9]) == :weight(4)
   expect read_entry(['4', 0xe9]) == :unreadable
+}
+
+test "a comment may have a byte that's only part of a line ending" {
+  expect read_entry("4 # \u{c5}sa") == :weight(4)         // Its second byte is U+0085's too.
+  expect read_entry(['4', '#', 0x85, '5']) == :weight(4)  // That's "…" in Windows-1252.
 }

@@ -3,8 +3,22 @@
 ## Open questions about the spec
 - **When does the drift begin?** The drifting average assumes that the filler has drifted before the
   first reading, with no history behind it (the usual "zero-state" run length). A drift that begins
-  in the middle of a run can meet a pattern that's already half complete, and is caught a little
-  sooner.
+  in the middle of a run can meet a pattern that's already half complete, and is caught sooner. That
+  can change which set is best. With the example's bands, `4 of 5 in low3 low2 low1` beats
+  `10 of 11` below 400 from no history (15.49 readings to 16.57), and loses in mid-run (14.90 to
+  14.67).
+- **Is everything after `#` in a log a comment?** Yes. So a spreadsheet's `#N/A` is skipped without
+  a word, and the readings on each side of it count as neighbors. So is a numbered reading such as
+  `#12 380`. The alternative is to refuse a `#` that has no space after it.
+- **Is a log with no weights good news?** It gives "No stop in 0 readings" and exit code 0, so a
+  script can't tell a failed export from a good shift. It could be refused.
+- **Is a last line with no line ending a whole weight?** Yes, since editors save files that way. But
+  a log that's cut off in the middle of `400.3` then stops on a can that weighs 40.
+- **Does any scale end its lines with CR alone?** Such a log is refused. On a pipe, that only happens
+  once the pipe closes, and until then the replay waits and reports no stop.
+- **Do wide windows have to be exact?** They are, so `16 of 20` takes minutes, and a much wider rule
+  runs out of memory and loses the other sets' answers too. Close bounds in place of fractions
+  would be far quicker for the first, and a limit on histories would refuse the second.
 - **Which patterns are there?** The spec's one example is "two of three readings running low", so
   every rule is "at least K of the last N readings are in these bands". Rules about order, such as
   "six in a row rising", can't be written.
@@ -16,7 +30,7 @@
 
 ## Rules that must always hold
 1. Replaying a weight log stops at exactly the first reading that completes a pattern. Its readings
-   are the log's weights, just as they're written.
+   are the log's weights, just as they're written, and no line ending can hide one.
 2. Rules that fire on the same reading cause one stop.
 3. The averages describe the rules that I wrote: whatever the readings, the chain stops when the
    rules do, before and after its histories are merged.
@@ -34,5 +48,5 @@
   refused, and never rounded. A limit is at least 1, and a weight may be negative.
 - Naming a band twice in a rule, or a rule twice in a set, is refused as a likely slip.
 - A replay needs a whole valid plan, though it doesn't use the chances or the limit.
-- A replay refuses a line that isn't a weight if it comes before the stop, and reads nothing after
+- A replay refuses a line that isn't a weight if it comes before the stop, and ignores any after
   the stop.

@@ -26,8 +26,9 @@ them as fractions too. Histories is how many recent histories matter to the rule
 many are left once the equivalent ones are merged.
 
 The chain grows quickly with a rule's window. The example takes a hundredth of a second, `14 of 17`
-on both sides (4,759 states) takes seconds, and `16 of 20` (15,504) takes minutes. `20 of 40` won't
-fit in memory. There's no limit, but a warning is printed at 10,000 histories.
+on both sides (4,759 states) takes seconds, and `16 of 20` on both sides (31,007) takes about six
+minutes. `20 of 40` won't fit in memory. There's no limit, but a warning is printed at 10,000
+histories. No set's averages are printed until they're all done.
 
 ## Replaying a log
 
@@ -39,7 +40,8 @@ fit in memory. There's no limit, but a warning is printed at 10,000 histories.
         reading 7 weighs 395.1 (low2)
         reading 9 weighs 393.8 (low3)
 
-A log has one weight on each line. Name it `-` to read standard input.
+A log has one weight on each line. Name it `-` to read standard input. What follows the stop is
+ignored, and may be used up, so a second replay can't carry on from the same pipe.
 
 The exit code is 0 for a recommendation or a log with no stop, 1 for no recommendation or a stop,
 2 for bad input, and 3 if the output couldn't be written.
@@ -106,9 +108,9 @@ Only tested:
   models' on generated plans, of up to four rules, five bands, windows of seven and chances with 18
   places. They also match those that Champ and Woodall published for the Western Electric rules.
 - That merging leaves no two equivalent states, and how a tie between sets is broken.
-- That a plan's words are read as they're meant, that a valid plan or log is accepted, and that a
-  plan's other mistakes are refused.
+- That every line of a plan is used, and its words are read as they're meant. That a valid plan or
+  log is accepted, and that a plan's other mistakes are refused.
 - That rarer line endings, such as a form feed, hide nothing either.
-- Which side of a band's edge a weight falls on, and that a replay reads no line after its stop.
+- Which side of a band's edge a weight falls on, and that a replay ignores the lines after its stop.
 - The rest of what's printed: the table's cells, the text of each number, and the rules and readings
   that are listed under a stop. So are the command line, writing the report and the exit codes.

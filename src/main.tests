@@ -200,6 +200,38 @@ test "a bad line is refused before the stop, and isn't read after it" with scena
   })
 }
 
+const needs_space = "expected one weight, and a comment needs a space after `#`"
+
+test "a spreadsheet's error or a numbered reading isn't taken for a comment" with scenarios {
+  with_tool(() => {
+    write_file("log", "395\n#N/A\n#N/A\n395\n")
+    expect run_command("replay plan both log") == refused("log, line 2: {needs_space}")
+    write_file("log", "#1 400\n#2 380\n")
+    expect run_command("replay plan both log") == refused("log, line 1: {needs_space}")
+    write_file("log", "400\n\n \t#####\n")
+    expect run_command("replay plan both log") == refused("log, line 3: {needs_space}")
+  })
+}
+
+test "`#` needs no space after a weight, after the stop or in a plan" with scenarios {
+  with_tool(() => {
+    write_file("plan", "#Peas\n{small_plan}#cans\n")
+    write_file("log", "# Monday\n#\n  #\tline 2\n400 #checked\n395#again\n400\n")
+    expect run_command("replay plan both log")
+      == CommandResult { stdout: "No stop in 3 readings.\n" }
+
+    write_file("log", "# Monday\n400\n395\n397.5\n#N/A\n")
+    stdout = """
+      Stop at reading 3 (line 4 of the log).
+        two_low fired (2 of 3):
+          reading 2 weighs 395 (low)
+          reading 3 weighs 397.5 (low)
+
+      """
+    expect run_command("replay plan both log") == CommandResult { exit_code: 1, stdout }
+  })
+}
+
 const run_together =
   "several lines have run together. Save the file with Unix (LF) or Windows (CR LF) line endings"
 

@@ -16,8 +16,13 @@ pub spec fn entry_on(line: [u8]) -> Entry {
   if Weight.read(written) is some(weight) { :weight(weight) } else { :unreadable }
 }
 
-// The readings are the weights on these lines, in order, each with the number of its line. None of
-// the lines is one that has to be refused.
+// The only lines that a replay may pass over. Any other could stand for a can.
+spec fn is_blank_or_comment(line: [u8]) -> Bool {
+  line.trim_start() is [] | ['#'] | ['#', ' ' | '\t' | '\r', ..]
+}
+
+// The readings are the weights on these lines, in order, each with the number of its line. The
+// other lines are all blank or comments.
 pub spec fn are_readings_of(readings: [Reading], lines: [List<u8>]) -> Bool {
   line = lines.last() else return readings.is_empty()
   earlier = lines[..lines.size - 1]
@@ -26,7 +31,7 @@ pub spec fn are_readings_of(readings: [Reading], lines: [List<u8>]) -> Bool {
       and reading.weight == weight
       and reading.line == lines.size
       and are_readings_of(readings[..readings.size - 1], earlier)
-    :blank => are_readings_of(readings, earlier)
+    :blank => is_blank_or_comment(line) and are_readings_of(readings, earlier)
     :unreadable | :run_together => false
   }
 }
@@ -38,6 +43,8 @@ pub fn read_entry(line: [u8]) -> Entry {
   claim every weight: Weight {
     if line == weight.text().bytes { result == :weight(weight) }
   }
+
+  claim if result is :blank { is_blank_or_comment(line) }
 
   // No weight is lost in a comment on the line above it.
   claim if result is :weight(_) | :blank { not plan.has_inner_cr(line) }

@@ -24,3 +24,14 @@ test "a comment may have a byte that's only part of a line ending" {
   expect read_entry("4 # \u{c5}sa") == :weight(4)         // Its second byte is U+0085's too.
   expect read_entry(['4', '#', 0x85, '5']) == :weight(4)  // That's "…" in Windows-1252.
 }
+
+test "`#` begins a comment line only before a space, a tab or the line's end" {
+  // A CR is what's left over from a line that ends with LF CR or with CR CR LF.
+  start = each("#", " #", "\t#", " \t #", "\r#")
+  expect read_entry(start) is :blank and read_entry(start + "\r") is :blank
+  for byte in 0..=255 {
+    entry = read_entry(concat([start, [u8(byte)], "380"]))
+    expect (entry is :blank) == (byte == ' ' or byte == '\t')
+    expect entry is not :weight(_)
+  }
+}

@@ -7,9 +7,6 @@
   can change which set is best. With the example's bands, `4 of 5 in low3 low2 low1` beats
   `10 of 11` below 400 from no history (15.49 readings to 16.57), and loses in mid-run (14.90 to
   14.67).
-- **Is everything after `#` in a log a comment?** Yes. So a spreadsheet's `#N/A` is skipped without
-  a word, and the readings on each side of it count as neighbors. So is a numbered reading such as
-  `#12 380`. The alternative is to refuse a `#` that has no space after it.
 - **Is a log with no weights good news?** It gives "No stop in 0 readings" and exit code 0, so a
   script can't tell a failed export from a good shift. It could be refused.
 - **Is a last line with no line ending a whole weight?** Yes, since editors save files that way. But

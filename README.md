@@ -43,6 +43,10 @@ histories. No set's averages are printed until they're all done.
 A log has one weight on each line. Name it `-` to read standard input. What follows the stop is
 ignored, and may be used up, so a second replay can't carry on from the same pipe.
 
+Blank lines and comments are skipped. A line that begins with `#` is a comment only if a space, a
+tab or the line's end comes next, so a spreadsheet's `#N/A` is refused. After a weight, any `#`
+begins a comment.
+
 The exit code is 0 for a recommendation or a log with no stop, 1 for no recommendation or a stop,
 2 for bad input, and 3 if the output couldn't be written.
 
@@ -68,9 +72,9 @@ The exit code is 0 for a recommendation or a log with no stop, 1 for no recommen
 - **A set** stops the filler when any of its rules fires.
 - **The limit** is the fewest readings that a healthy filler may average until a stop.
 
-Define each name before you use it. In a plan or a log, `#` begins a comment, and blank lines are
-skipped. Lines end with LF or CR LF. A file whose lines are parted in another way, such as by CR
-alone, is refused.
+Define each name before you use it. Any `#` begins a comment, and blank lines are skipped. In a
+plan or a log, lines end with LF or CR LF. A file whose lines are parted in another way, such as by
+CR alone, is refused.
 
 ## What's proved, and what's tested
 

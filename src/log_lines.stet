@@ -3,13 +3,14 @@ import ./bands { Weight }
 import ./plan
 import ./replay { Reading }
 
-pub type Entry = weight(Weight) | blank | unreadable | run_together
+pub type Entry = weight(Weight) | blank | unreadable | unspaced_comment | run_together
 
 // A line holds one weight or nothing, with any spaces around it and any comment after it.
 pub spec fn entry_on(line: [u8]) -> Entry {
   if plan.is_run_together(line) { return :run_together }
+  if is_blank_or_comment(line) { return :blank }
+  if line.trim_start().starts_with("#") { return :unspaced_comment }
   written = line.utf8_lossy().cut('#').0.trim()
-  if written.is_empty() { return :blank }
 
   // A proof's text can be any bytes, of any length. No real line is refused here.
   if written.size > Size.max_items() or not is_utf8(written) { return :unreadable }
@@ -31,8 +32,8 @@ pub spec fn are_readings_of(readings: [Reading], lines: [List<u8>]) -> Bool {
       and reading.weight == weight
       and reading.line == lines.size
       and are_readings_of(readings[..readings.size - 1], earlier)
-    :blank => is_blank_or_comment(line) and are_readings_of(readings, earlier)
-    :unreadable | :run_together => false
+    :blank => are_readings_of(readings, earlier)
+    :unreadable | :unspaced_comment | :run_together => false
   }
 }
 
@@ -50,8 +51,14 @@ pub fn read_entry(line: [u8]) -> Entry {
   claim if result is :weight(_) | :blank { not plan.has_inner_cr(line) }
 
   if plan.is_run_together(line) { return :run_together }
-  text = line.utf8_lossy()
-  written = plan.without_comment(text)
-  if written.is_empty() { return :blank }
-  if Weight.read(written) is some(weight) { :weight(weight) } else { :unreadable }
+  match line.trim_start() {
+    // A CR that's inside the line was refused above, so this one is part of its ending.
+    [] | ['#'] | ['#', ' ' | '\t' | '\r', ..] => :blank
+    ['#', ..] => :unspaced_comment
+    else => {
+      text = line.utf8_lossy()
+      weight = Weight.read(plan.without_comment(text)) else return :unreadable
+      :weight(weight)
+    }
+  }
 }

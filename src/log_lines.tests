@@ -4,6 +4,8 @@ test read_entry {
   "400#-1"         => :weight(400)
   ""               => :blank
   "  # 400"        => :blank
+  "#N/A"           => :unspaced_comment
+  "\r#1 400"       => :unspaced_comment
   "400 401"        => :unreadable
   "400,5"          => :unreadable
   "- 3"            => :unreadable

@@ -105,6 +105,11 @@ fn read_log(log: cli.FileOrDash, bands: [Band], rules: [Rule]) -> Replay {
       :blank => {}
       :unreadable =>
         fail bad_line(log.text(), line, "expected one weight, with at most 9 decimal places")
+      :unspaced_comment => fail bad_line(
+        log.text(),
+        line,
+        "expected one weight, and a comment needs a space after `#`",
+      )
       :run_together => fail bad_line(log.text(), line, plan.run_together_message)
     }
   }

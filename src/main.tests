@@ -187,7 +187,17 @@ test "a log with no pattern has no stop" with scenarios {
   with_tool(() => {
     expect run_command("replay plan both -", input: "397\n400\n400\n397")
       == CommandResult { stdout: "No stop in 4 readings.\n" }
-    expect run_command("replay plan both -") == CommandResult { stdout: "No stop in 0 readings.\n" }
+    expect run_command("replay plan both -", input: "# Monday\n400")
+      == CommandResult { stdout: "No stop in 1 reading.\n" }
+  })
+}
+
+test "a log with no weights is refused" with scenarios {
+  log = each("", "\u{feff}", "\r\n", "# Monday\n\n")
+  with_tool(() => {
+    write_file("monday", log)
+    expect run_command("replay plan both monday") == refused("monday: the log has no weights")
+    expect run_command("replay plan both -", input: log) == refused("-: the log has no weights")
   })
 }
 

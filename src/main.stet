@@ -82,6 +82,7 @@ spec fn lines_read() -> [List<u8>] {
 fn read_log(log: cli.FileOrDash, bands: [Band], rules: [Rule]) -> Replay {
   claim if succeeds { result.bands == bands and result.rules == rules }
   claim if succeeds { are_readings_of(result.readings, lines_read()) }
+  claim if succeeds { not result.readings.is_empty() }
 
   // Those lines are all of the log so far, since it's opened once and only read by whole lines.
   claim before io.reader_or_stdin(path) { identical(path, log.path()) }

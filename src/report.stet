@@ -55,6 +55,9 @@ pub fn exact_text(comparison: Comparison) -> Text {
 }
 
 pub fn replay_text(replay: Replay) -> Text {
+  // "No stop" is an all-clear, which can't be given unless a can was weighed.
+  proved require not replay.readings.is_empty()
+
   spec readings = decimal_with_commas(replay.readings.size)
   claim if replay.is_stopped() {
     result.starts_with("Stop at reading ".bytes + readings + " ".bytes)

@@ -7,8 +7,6 @@
   can change which set is best. With the example's bands, `4 of 5 in low3 low2 low1` beats
   `10 of 11` below 400 from no history (15.49 readings to 16.57), and loses in mid-run (14.90 to
   14.67).
-- **Is a log with no weights good news?** It gives "No stop in 0 readings" and exit code 0, so a
-  script can't tell a failed export from a good shift. It could be refused.
 - **Is a last line with no line ending a whole weight?** Yes, since editors save files that way. But
   a log that's cut off in the middle of `400.3` then stops on a can that weighs 40.
 - **Does any scale end its lines with CR alone?** Such a log is refused. On a pipe, that only happens
@@ -35,6 +33,8 @@
 5. The recommended set meets my false alarm limit, and no set in my plan that meets it catches the
    drift faster.
 6. A plan with a mistake in it, such as chances that don't add up to 1, is refused and not guessed at.
+7. "No stop" means that at least one can was weighed, and that only blank lines and comments were
+   passed over.
 
 ## Other rules
 - If sets tie on the drift, the one with the longest healthy average is recommended, and then the

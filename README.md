@@ -45,7 +45,7 @@ ignored, and may be used up, so a second replay can't carry on from the same pip
 
 Blank lines and comments are skipped. A line that begins with `#` is a comment only if a space, a
 tab or the line's end comes next, so a spreadsheet's `#N/A` is refused. After a weight, any `#`
-begins a comment.
+begins a comment. A log that ends without a single weight is refused.
 
 The exit code is 0 for a recommendation or a log with no stop, 1 for no recommendation or a stop,
 2 for bad input, and 3 if the output couldn't be written.

@@ -115,6 +115,10 @@ fn read_log(log: cli.FileOrDash, bands: [Band], rules: [Rule]) -> Replay {
     }
   }
 
+  if replay.readings.is_empty() {
+    fail BadInput { message: "{log.text()}: the log has no weights" }
+  }
+
   replay
 }
 

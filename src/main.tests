@@ -20,6 +20,8 @@ fn refused(message: Str) -> CommandResult {
   CommandResult { exit_code: 2, stderr: "filler: {message}\n" }
 }
 
+fn no_weights(log: Str) -> CommandResult { refused("{log}: the log has no weights") }
+
 // By hand, with t for tiny, l for low and f for fine: `both` averages
 // (1 + l + l f) / (1 - f - l f²), which is 1.18 / 0.136 and 1.375 / 0.4375.
 test "compare prints the averages, and recommends the faster set if it meets the limit"
@@ -196,8 +198,8 @@ test "a log with no weights is refused" with scenarios {
   log = each("", "\u{feff}", "\r\n", "# Monday\n\n")
   with_tool(() => {
     write_file("monday", log)
-    expect run_command("replay plan both monday") == refused("monday: the log has no weights")
-    expect run_command("replay plan both -", input: log) == refused("-: the log has no weights")
+    expect run_command("replay plan both monday") == no_weights("monday")
+    expect run_command("replay plan both -", input: log) == no_weights("-")
   })
 }
 
@@ -281,7 +283,12 @@ test "a replay stops at the first reading that completes a pattern" (cans: List<
 
   log = cans.map(can => can.weight).join("\n")
   with_tool(() => {
-    expect run_command("replay plan both -", input: log).stdout.starts_with(expected)
+    outcome = run_command("replay plan both -", input: log)
+    if cans.is_empty() {
+      expect outcome == no_weights("-")
+    } else {
+      expect outcome.stdout.starts_with(expected)
+    }
   })
 }
 
@@ -309,8 +316,8 @@ table LogLineSample | written: Str    | printed: Str   | band: Str {
   blank             | " "             | ""             | ""
 }
 
-// Returns what a replay of the set `either` has to print.
-fn expected_replay(lines: [LogLineSample]) -> Text {
+// Returns how a replay of the set `either` has to end.
+fn expected_replay(lines: [LogLineSample], log_name: Str) -> CommandResult {
   var cans = List<LogLineSample>()
   for at, line in lines {
     if line.band.is_empty() { continue }
@@ -328,19 +335,18 @@ fn expected_replay(lines: [LogLineSample]) -> Text {
       }
     }
 
-    return text
+    return CommandResult { exit_code: 1, stdout: text }
   }
 
-  "No stop in {cans.size.with_noun("reading", "readings")}.\n"
+  if cans.is_empty() { return no_weights(log_name) }
+  CommandResult { stdout: "No stop in {cans.size.with_noun("reading", "readings")}.\n" }
 }
 
 test "a replay takes each weight as it's written" (lines: List<LogLineSample>) with scenarios {
   log = lines.map(line => "{line.written}\n").join("")
-  stdout = expected_replay(lines)
   with_tool(() => {
     write_file("plan", signed_plan)
-    expect run_command("replay plan either -", input: log)
-      == CommandResult { exit_code: if stdout.starts_with("Stop") { 1 } else { 0 }, stdout }
+    expect run_command("replay plan either -", input: log) == expected_replay(lines, "-")
   })
 }
 
@@ -375,10 +381,10 @@ fn without_line_number(outcome: CommandResult) -> CommandResult {
 }
 
 // However the file's lines end, the command gives the answer that it gives for LF, or refuses it.
-fn check_endings(command: Str, file: Str, lines: [Text], odd: Int?) {
+fn check_endings(command: Str, file: Str, lines: [Text], odd: Int?, stderr: Str = "") {
   write_file(file, ended(lines, :lf, none))
   expected = run_command(command)
-  expect expected.stderr.is_empty()
+  expect expected.stderr == stderr
   for ending in Ending.all {
     write_file(file, ended(lines, ending, odd))
     outcome = run_command(command)
@@ -398,7 +404,8 @@ test "no line ending changes a replay's answer" (log: ShortLog, odd: u8?) with s
   with_tool(() => {
     write_file("plan", signed_plan)
     lines: List<Text> = log.map(line => "{line.written}")
-    check_endings("replay plan either log", "log", lines, odd.map(at => Int(at) % log.size))
+    stderr = expected_replay(log, "log").stderr
+    check_endings("replay plan either log", "log", lines, odd.map(at => Int(at) % log.size), stderr)
   })
 }
 

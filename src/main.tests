@@ -150,6 +150,36 @@ test "compare warns of a large chain, and still solves it" with scenarios {
   })
 }
 
+fn too_wide(set: Str) -> CommandResult {
+  refused("set {set} has more than 50,000 histories, which is the most that can be compared")
+}
+
+// In each set, the first rule always fires before long, so few states are left after merging.
+const sets_at_the_limit = """
+  rule any_36: 36 in a row in tiny low fine
+  rule nearly_all_light: 99 of 100 in tiny low
+  rule four_low: 4 of 5 in low
+  rule no_tiny: 3 in a row in low fine
+  set at_limit: any_36 nearly_all_light four_low no_tiny
+
+  rule any_11: 11 in a row in tiny low fine
+  rule mostly_low: 99 of 104 in low
+  rule mostly_light: 99 of 102 in tiny low
+  rule nine_light: 9 in a row in tiny low
+  """
+
+test "compare takes a set with 50,000 histories, and refuses one with 50,001" with scenarios {
+  with_tool(() => {
+    write_file("plan", "{small_plan}\n{sets_at_the_limit}")
+    outcome = run_command("compare plan")
+    expect outcome.exit_code == 0 and outcome.stdout.contains("\nat_limit     50,000 ")
+
+    one_over = "set one_over: any_11 mostly_low mostly_light nine_light"
+    write_file("plan", "{small_plan}\n{sets_at_the_limit}\n{one_over}")
+    expect run_command("compare plan") == too_wide("one_over")
+  })
+}
+
 test "two rules that fire on the same reading cause one stop" with scenarios {
   with_tool(() => {
     write_file("log", "# Monday\r\n400\r\n397.50\r\n\r\n398  # new lid\r\n389\r\n380\r\n")

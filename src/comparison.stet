@@ -15,6 +15,7 @@ pub type Comparison {
   pub readonly limit: Limit,
   pub readonly recommended: Size?,
 }
+  claim every candidate in @candidates { candidate.histories <= 50_000 }
   // The recommended set is the best of all those that are listed.
   claim is_best(@recommended, @candidates.map(candidate => candidate.outlook), as_fraction(@limit))
 
@@ -38,6 +39,15 @@ pub spec fn is_comparison_of(comparison: Comparison, plan: Plan) -> Bool {
 // Calls `on_large` with a set's name as soon as it's found to have many histories.
 pub fn compare(plan: Plan, on_large: fn(Str)) -> Comparison {
   claim is_comparison_of(result, plan)
+
+  // No set is merged or solved until every set is known to be small enough.
+  claim before study(_, _, _) {
+    every set in plan.sets {
+      any chain.build(rules, _, _) returned built {
+        rules == set.rules and built.rows.size <= 50_000
+      }
+    }
+  }
 
   candidates = plan.sets.map(set => study(set, plan.bands, () => on_large(set.name)))
   outlooks = candidates.map(candidate => candidate.outlook)

@@ -11,9 +11,6 @@
   a log that's cut off in the middle of `400.3` then stops on a can that weighs 40.
 - **Does any scale end its lines with CR alone?** Such a log is refused. On a pipe, that only happens
   once the pipe closes, and until then the replay waits and reports no stop.
-- **Do wide windows have to be exact?** They are, so `16 of 20` takes minutes, and a much wider rule
-  runs out of memory and loses the other sets' answers too. Close bounds in place of fractions
-  would be far quicker for the first, and a limit on histories would refuse the second.
 - **Which patterns are there?** The spec's one example is "two of three readings running low", so
   every rule is "at least K of the last N readings are in these bands". Rules about order, such as
   "six in a row rising", can't be written.
@@ -35,6 +32,7 @@
 6. A plan with a mistake in it, such as chances that don't add up to 1, is refused and not guessed at.
 7. "No stop" means that at least one can was weighed, and that only blank lines and comments were
    passed over.
+8. No set is ever left out of a comparison that's printed.
 
 ## Other rules
 - If sets tie on the drift, the one with the longest healthy average is recommended, and then the
@@ -44,6 +42,8 @@
 - A chance has at most 18 decimal places, and a weight or a limit at most 9. One with more is
   refused, and never rounded. A limit is at least 1, and a weight may be negative.
 - Naming a band twice in a rule, or a rule twice in a set, is refused as a likely slip.
+- The limit of 50,000 histories counts them before they're merged. A plan that's refused for it gets
+  just that message, which names the first such set, and no warning about 10,000.
 - A replay needs a whole valid plan, though it doesn't use the chances or the limit.
 - A replay refuses a line that isn't a weight if it comes before the stop, and ignores any after
   the stop.

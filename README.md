@@ -27,8 +27,9 @@ many are left once the equivalent ones are merged.
 
 The chain grows quickly with a rule's window. The example takes a hundredth of a second, `14 of 17`
 on both sides (4,759 states) takes seconds, and `16 of 20` on both sides (31,007) takes about six
-minutes. `20 of 40` won't fit in memory. There's no limit, but a warning is printed at 10,000
-histories. No set's averages are printed until they're all done.
+minutes. A warning is printed for a set with 10,000 histories or more. If any set has more than
+50,000, as `20 of 40` does, the plan is refused before any set is solved, though `replay` still takes
+it. No set's averages are printed until they're all done.
 
 ## Replaying a log
 

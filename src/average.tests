@@ -4,7 +4,8 @@ import ./chain { build }
 import ./samples { SmallRule, western_electric }
 
 fn average_of(rules: [Rule], chances: [Chance]) -> Average {
-  average_readings(rules, build(rules, chances.size).merged(), chances)
+  chain = build(rules, chances.size, Size.max_items()) else panic("there's no limit")
+  average_readings(rules, chain.merged(), chances)
 }
 
 fn in_first_band(needed: Int, window: Int) -> Rule { Rule { name: "", needed, window, bands: [0] } }

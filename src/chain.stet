@@ -47,9 +47,10 @@ pub spec fn describes(rows: [Row], rules: [Rule], band_count: Int) -> Bool {
 }
 
 // Returns the chain that has a state for each combination of the rules' memories that can arise.
-// After each state, `progress` is told how many there are so far.
-pub fn build(rules: [Rule], band_count: Size, progress: fn(Size) = ignore_progress) -> Chain {
-  claim describes(result.rows, rules, band_count)
+// Returns none as soon as more than `max_states` have been found.
+pub fn build(rules: [Rule], band_count: Size, max_states: Size) -> Chain? {
+  claim if result is some(chain) { describes(chain.rows, rules, band_count) }
+  claim if result is some(chain) { chain.rows.size <= max_states }
 
   var states = Numbering<List<Memory>>(), rows = List<Row>()
   _ = states.number(rules.map(_ => Memory()))
@@ -62,15 +63,13 @@ pub fn build(rules: [Rule], band_count: Size, progress: fn(Size) = ignore_progre
       is_row_of(rules, states.items, from, row) and row.size == band_count
     }
 
+    if states.items.size > max_states { return none }
     rows.push(explore(edit states, rows.size, rules, band_count))
-    progress(rows.size)
   }
 
   proof explored_rows_describe(rules, states.items, rows, band_count)
   Chain { rows }
 }
-
-pub fn ignore_progress(_count: Size) {}
 
 // Returns a state's row, and numbers any new states that it leads to.
 fn explore(

@@ -1,5 +1,9 @@
 import ./samples { SmallBand, SmallRule, western_electric }
 
+fn whole_chain(rules: [Rule], band_count: Size) -> Chain {
+  build(rules, band_count, Size.max_items()) else panic("there's no limit")
+}
+
 // Returns how many readings the chain takes to stop, if it does.
 fn chain_stop(chain: Chain, history: [Int]) -> Int? {
   var state = 0
@@ -21,29 +25,39 @@ fn plain_stop(rules: [Rule], history: [Int]) -> Int? {
 
 test "two of three remembers nothing, a low reading, or a low one and then another" {
   rule = Rule { name: "", needed: 2, window: 3, bands: [0] }
-  expect build([rule], 2).rows == [[1, 0], [none, 2], [none, 0]]
+  expect whole_chain([rule], 2).rows == [[1, 0], [none, 2], [none, 0]]
 }
 
 test "a rule alone has no more histories than it needs" {
   // That's the number of ways to choose 5 of 10.
-  expect build([Rule { name: "", needed: 6, window: 10, bands: [0] }], 2).rows.size == 252
-  expect build([Rule { name: "", needed: 1, window: 1 << 60, bands: [0] }], 2).rows.size == 1
+  expect whole_chain([Rule { name: "", needed: 6, window: 10, bands: [0] }], 2).rows.size == 252
+  expect whole_chain([Rule { name: "", needed: 1, window: 1 << 60, bands: [0] }], 2).rows.size == 1
 }
 
 test "the chain stops when the rules do" (drawn: [SmallRule; 3], bands: List<SmallBand>) {
   rules = drawn.map(small => small.rule())
   history = bands.map(band => Int(band))
   for count in 1..=3 {
-    chain = build(rules[..count], 3)
+    chain = whole_chain(rules[..count], 3)
     expected = plain_stop(rules[..count], history)
     expect chain_stop(chain, history) == expected
     expect chain_stop(chain.merged(), history) == expected
   }
 }
 
+test "a chain is built whole if it's within the limit, or else not at all" (drawn: [SmallRule; 3]) {
+  rules = drawn.map(small => small.rule())
+  chain = whole_chain(rules, 3)
+  for limit in [0, chain.rows.size / 2, chain.rows.size - 1] {
+    expect build(rules, 3, limit) is none
+  }
+
+  for limit in [chain.rows.size, chain.rows.size + 1] { expect build(rules, 3, limit) == chain }
+}
+
 // Champ and Woodall (Technometrics, 1987) give 216 states, counting the stop as one.
 test "the four Western Electric rules have 295 histories, which merge into 215" {
-  chain = build(western_electric([1, 2, 3, 4]), 8)
+  chain = whole_chain(western_electric([1, 2, 3, 4]), 8)
   expect chain.rows.size == 295
   expect chain.merged().rows.size == 215
 }
@@ -51,7 +65,7 @@ test "the four Western Electric rules have 295 histories, which merge into 215" 
 test "a rule that can never fire first is merged away" {
   two_of_three = Rule { name: "", needed: 2, window: 3, bands: [0] }
   three_of_four = Rule { name: "", needed: 3, window: 4, bands: [0] }
-  expect build([two_of_three, three_of_four], 2).merged() == build([two_of_three], 2)
+  expect whole_chain([two_of_three, three_of_four], 2).merged() == whole_chain([two_of_three], 2)
 }
 
 // Searches the pairs of states that the same readings lead to, for one where just one side stops.
@@ -71,7 +85,7 @@ fn can_tell_apart(chain: Chain, first: Int, second: Int) -> Bool {
 }
 
 test "no two merged states are equivalent" (drawn: [SmallRule; 3]) {
-  chain = build(drawn.map(small => small.rule()), 3).merged()
+  chain = whole_chain(drawn.map(small => small.rule()), 3).merged()
   for a in 0..chain.rows.size {
     for b in 0..a { expect can_tell_apart(chain, a, b) }
   }

@@ -2,7 +2,7 @@
 import parallel
 import ./average { average_readings, is_average }
 import ./bands { Band }
-import ./chain
+import ./chain { Chain }
 import ./fraction { Fraction }
 import ./plan { Limit, Plan, Readings, RuleSet }
 import ./recommend { Outlook, is_best, meets }
@@ -22,6 +22,10 @@ pub type Comparison {
 // A chain with fewer histories than this is solved in seconds.
 pub const many_histories = 10_000
 
+pub const max_histories = 50_000
+
+pub data TooManyHistories { set_name: Text }
+
 // The candidate has this set's name, and its exact average for each filler.
 pub spec fn is_study_of(candidate: Candidate, set: RuleSet, bands: [Band]) -> Bool {
   candidate.name == set.name
@@ -36,20 +40,29 @@ pub spec fn is_comparison_of(comparison: Comparison, plan: Plan) -> Bool {
     and every at, set in plan.sets { is_study_of(comparison.candidates[at], set, plan.bands) }
 }
 
-// Calls `on_large` with a set's name as soon as it's found to have many histories.
+// Calls `on_large` with a set's name before solving it, if it has many histories.
 pub fn compare(plan: Plan, on_large: fn(Str)) -> Comparison {
-  claim is_comparison_of(result, plan)
+  claim if succeeds { is_comparison_of(result, plan) }
 
   // No set is merged or solved until every set is known to be small enough.
   claim before study(_, _, _) {
     every set in plan.sets {
-      any chain.build(rules, _, _) returned built {
-        rules == set.rules and built.rows.size <= 50_000
-      }
+      any histories_of(measured, _) returned built { measured == set and built.rows.size <= 50_000 }
     }
   }
 
-  candidates = plan.sets.map(set => study(set, plan.bands, () => on_large(set.name)))
+  // Each chain is dropped here and built again later, so that only one is in memory at a time.
+  for set in plan.sets { _ = histories_of(set, plan.bands) }
+
+  var candidates = List<Candidate>()
+  for done, set in plan.sets {
+    invariant candidates.size == done and every at, candidate in candidates {
+      is_study_of(candidate, plan.sets[at], plan.bands) and candidate.histories <= max_histories
+    }
+
+    candidates.push(study(set, plan.bands, () => on_large(set.name)))
+  }
+
   outlooks = candidates.map(candidate => candidate.outlook)
   recommended = recommend.recommend(outlooks, as_fraction(plan.limit))
   Comparison { candidates, limit: plan.limit, recommended }
@@ -61,10 +74,18 @@ pub fn Comparison.meets_limit(self, candidate: Candidate) -> Bool {
   candidate.outlook.meets_limit(as_fraction(@limit))
 }
 
-fn study(set: RuleSet, bands: [Band], on_large: fn()) -> Candidate {
-  claim is_study_of(result, set, bands)
+fn histories_of(set: RuleSet, bands: [Band]) -> Chain {
+  chain.build(set.rules, bands.size, max_histories)
+    else fail TooManyHistories { set_name: set.name }
+}
 
-  histories = chain.build(set.rules, bands.size, count => if count == many_histories { on_large() })
+fn study(set: RuleSet, bands: [Band], on_large: fn()) -> Candidate {
+  claim if succeeds {
+    is_study_of(result, set, bands) and result.histories <= max_histories
+  }
+
+  histories = histories_of(set, bands)
+  if histories.rows.size >= many_histories { on_large() }
   merged = histories.merged()
   (healthy, drifting) = parallel.both_complete(
     () => average_readings(set.rules, merged, bands.map(band => band.healthy)),

@@ -48,11 +48,16 @@ fn read_plan(file: cli.File) -> Plan {
   }
 }
 
-// There's no limit on a chain's size, so the user has to be able to tell a long wait from a hang.
+// A chain that's within the limit can take minutes, and the user has to tell that from a hang.
 fn warn_of_size(set_name: Str) {
   count = comparison.many_histories.with_commas()
   warning = "set {set_name} has {count} histories or more, so it may need much time and memory"
   Log.line("filler: {system.unquoted_line(warning)}")
+}
+
+fn too_many_histories(set_name: Str) -> BadInput {
+  count = comparison.max_histories.with_commas()
+  BadInput { message: "set {set_name} has more than {count} histories, so it can't be compared" }
 }
 
 fn compare_sets(plan_file: cli.File, options: Compare) -> Answer {
@@ -67,7 +72,11 @@ fn compare_sets(plan_file: cli.File, options: Compare) -> Answer {
     }
   }
 
-  compared = comparison.compare(read_plan(plan_file), name => warn_of_size(name))
+  whole_plan = read_plan(plan_file)
+  compared = comparison.compare(whole_plan, name => warn_of_size(name)) catch e {
+    fail too_many_histories(e.set_name)
+  }
+
   var text = report.comparison_text(compared)
   if options.exact { text.add(report.exact_text(compared)) }
   Answer { text, is_bad_news: compared.recommended is none }

@@ -151,7 +151,7 @@ test "compare warns of a large chain, and still solves it" with scenarios {
 }
 
 fn too_wide(set: Str) -> CommandResult {
-  refused("set {set} has more than 50,000 histories, which is the most that can be compared")
+  refused("set {set} has more than 50,000 histories, so it can't be compared")
 }
 
 // In each set, the first rule always fires before long, so few states are left after merging.
@@ -177,6 +177,21 @@ test "compare takes a set with 50,000 histories, and refuses one with 50,001" wi
     one_over = "set one_over: any_11 mostly_low mostly_light nine_light"
     write_file("plan", "{small_plan}\n{sets_at_the_limit}\n{one_over}")
     expect run_command("compare plan") == too_wide("one_over")
+  })
+}
+
+test "compare names the first set that's too wide, and replay still takes it" with scenarios {
+  with_tool(() => {
+    wide = """
+      rule half_low: 20 of 40 in low
+      set wide: half_low
+      set also_wide: one_tiny half_low
+      """
+    write_file("plan", "{small_plan}\n{wide}")
+    expect run_command("compare plan") == too_wide("wide")
+    expect run_command("replay plan wide -", input: "395\n".repeat(19))
+      == CommandResult { stdout: "No stop in 19 readings.\n" }
+    expect run_command("replay plan wide -", input: "395\n".repeat(20)).exit_code == 1
   })
 }
 

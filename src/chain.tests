@@ -1,3 +1,4 @@
+import tasks
 import ./samples { SmallBand, SmallRule, western_electric }
 
 fn whole_chain(rules: [Rule], band_count: Size) -> Chain {
@@ -53,6 +54,19 @@ test "a chain is built whole if it's within the limit, or else not at all" (draw
   }
 
   for limit in [chain.rows.size, chain.rows.size + 1] { expect build(rules, 3, limit) == chain }
+}
+
+// The test fails if building the chain takes more than 2 KB for each state that it may have.
+fn count_states(rules: [Rule], max_states: Size) -> Size? {
+  limits = tasks.Limits { memory: 2048 * max_states }
+  tasks.isolated(limits: limits, () => build(rules, 3, max_states)?.rows.size)
+}
+
+test "a long run is built or refused in little memory" {
+  expect count_states([Rule { name: "", needed: 50_000, window: 50_000, bands: [0] }], 50_000)
+    == 50_000
+  expect count_states([Rule { name: "", needed: 50_001, window: 50_001, bands: [0] }], 50_000)
+    is none
 }
 
 // Champ and Woodall (Technometrics, 1987) give 216 states, counting the stop as one.

@@ -69,6 +69,55 @@ test "a long run is built or refused in little memory" {
     is none
 }
 
+// The longest histories come where the other rules leave few ways to go on. Those that allow only
+// hit, miss, hit, miss are tried each time.
+test "no rule makes a state take more than a little memory" (
+  drawn: [SmallRule; 3],
+  wide: SmallRule,
+) {
+  alternating = [
+    Rule { name: "", needed: 2, window: 2, bands: [0] },
+    Rule { name: "", needed: 2, window: 2, bands: [1, 2] },
+  ]
+  others = drawn.map(small => small.rule())
+  for window in [1_000_000 + wide.misses, 2_000_000] {
+    endless = Rule { ..wide.rule(), needed: 1_000_000, window }
+    for count in 0..=3 { _ = count_states(others[..count] + [endless], 2000) }
+    _ = count_states(alternating + [endless], 2000)
+  }
+}
+
+// Counts the histories by keeping each rule's readings back to its oldest hit that still matters.
+fn plain_state_count(rules: [Rule]) -> Size {
+  start = rules.map(_ => List<Bool>())
+  var seen = Set.of([start]), waiting: List<List<List<Bool>>> = [start]
+  while waiting.pop() is some(state) {
+    for band in 0..3 {
+      var next = copy state, stops = false
+      for at, rule in rules {
+        edit recent = next[at]
+        recent.push(rule.bands.has(band))
+        while recent.first() == false or recent.count(hit => not hit) > rule.window - rule.needed {
+          recent.remove(0)
+        }
+
+        if recent.count(hit => hit) >= rule.needed { stops = true }
+      }
+
+      if not stops and seen.add(next) { waiting.push(next) }
+    }
+  }
+
+  seen.size
+}
+
+test "each history that matters is counted once" (drawn: [SmallRule; 3]) {
+  rules = drawn.map(small => small.rule())
+  for count in 1..=3 {
+    expect whole_chain(rules[..count], 3).rows.size == plain_state_count(rules[..count])
+  }
+}
+
 // Champ and Woodall (Technometrics, 1987) give 216 states, counting the stop as one.
 test "the four Western Electric rules have 295 histories, which merge into 215" {
   chain = whole_chain(western_electric([1, 2, 3, 4]), 8)

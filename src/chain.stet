@@ -3,7 +3,8 @@
 part proofs/chain
 
 import ./memory {
-  Memory, advance, all_summarize, leads_to, nothing_is_remembered_at_first, stops_on,
+  Memories, Memory, all_summarize, are_known, leads_to, nothing_is_remembered_at_first, recall,
+  stops_on,
 }
 import ./numbering { Numbering }
 import ./rules { History, Rule, completes_any, has_stopped }
@@ -52,45 +53,63 @@ pub fn build(rules: [Rule], band_count: Size, max_states: Size) -> Chain? {
   claim if result is some(chain) { describes(chain.rows, rules, band_count) }
   claim if result is some(chain) { chain.rows.size <= max_states }
 
-  var states = Numbering<List<Memory>>(), rows = List<Row>()
-  _ = states.number(rules.map(_ => Memory()))
+  // A state is the number of each rule's memory.
+  var memories = Memories(), states = Numbering<List<Int>>(), rows = List<Row>()
+  _ = states.number(rules.map(_ => 0))
 
   // The start is the empty history.
-  proof nothing_is_remembered_at_first(rules, states.items[0])
+  proof nothing_is_remembered_at_first(rules, recall(memories.lists, states.items[0]))
   while rows.size < states.items.size {
+    invariant all_known(memories.lists, states.items) and rows.size <= max_states
+    invariant states.items.size > 0
+      and all_summarize(rules, recalled(memories.lists, states.items)[0], [])
+
     // Each row so far is right, and stays so as more states are numbered.
     invariant every from, row in rows {
-      is_row_of(rules, states.items, from, row) and row.size == band_count
+      is_row_of(rules, recalled(memories.lists, states.items), from, row) and row.size == band_count
     }
 
     if states.items.size > max_states { return none }
-    rows.push(explore(edit states, rows.size, rules, band_count))
+    rows.push(explore(edit memories, edit states, rows.size, rules, band_count))
   }
 
-  proof explored_rows_describe(rules, states.items, rows, band_count)
+  proof explored_rows_describe(rules, recalled(memories.lists, states.items), rows, band_count)
   Chain { rows }
 }
 
 // Returns a state's row, and numbers any new states that it leads to.
 fn explore(
-  edit states: Numbering<List<Memory>>,
+  edit memories: Memories,
+  edit states: Numbering<List<Int>>,
   from: Size,
   rules: [Rule],
   band_count: Size,
 ) -> Row {
   require from < states.items.size
+  proved require all_known(memories.lists, states.items)
 
-  claim (old states.items).is_prefix_of(states.items)
-  claim is_row_of(rules, states.items, from, result) and result.size == band_count
+  claim all_known(memories.lists, states.items)
+  claim recalled(old memories.lists, old states.items)
+    .is_prefix_of(recalled(memories.lists, states.items))
+  claim is_row_of(rules, recalled(memories.lists, states.items), from, result)
+    and result.size == band_count
 
   var row = Row()
   for band in 0..band_count {
-    invariant is_row_of(rules, states.items, from, row) and row.size == band
+    invariant all_known(memories.lists, states.items)
+    invariant recalled(old memories.lists, old states.items)
+      .is_prefix_of(recalled(memories.lists, states.items))
+    invariant is_row_of(rules, recalled(memories.lists, states.items), from, row)
+      and row.size == band
 
-    match advance(rules, states.items[from], band) {
+    spec lists_before = memories.lists
+    spec states_before = states.items
+    match memories.advance(rules, states.items[from], band) {
       some(next) => row.push(states.number(next))
       none => row.push(none)
     }
+
+    proof states_keep_their_meaning(lists_before, states_before, memories.lists, states.items)
   }
 
   row

@@ -26,32 +26,98 @@ pub spec fn agrees(rule: Rule, memory: [Int], history: [Int], count: Int, misses
     == (1 <= count <= memory.size and memory[count - 1] <= misses)
 }
 
-// `next` is the rule's memory after a reading in this band.
-pub spec fn is_next(rule: Rule, memory: [Int], band: Int, next: [Int]) -> Bool {
-  if rule.bands.has(band) { return next == [0] + memory }
-  room = rule.window - rule.needed
-  next.size <= memory.size
-    and (every at in 0..next.size { memory[at] < room and next[at] == memory[at] + 1 })
-    and (next.size == memory.size or memory[next.size] >= room)
+// What a reading means to a rule: whether it's a hit, and how many misses a pattern has room for.
+data Step { is_hit: Bool, room: Int }
+
+fn step_for(rule: Rule, band: Int) -> Step {
+  Step { is_hit: rule.counts(band), room: rule.window - rule.needed }
 }
 
-// Returns the rule's memory after one more reading.
-pub fn remember(rule: Rule, memory: [Int], band: Int) -> Memory {
-  claim is_next(rule, memory, band, result)
+// `next` is the memory after this step.
+spec fn follows(memory: [Int], step: Step, next: [Int]) -> Bool {
+  if step.is_hit { return next == [0] + memory }
+  next.size <= memory.size
+    and (every at in 0..next.size { memory[at] < step.room and next[at] == memory[at] + 1 })
+    and (next.size == memory.size or memory[next.size] >= step.room)
+}
 
-  var next = Memory()
-  if rule.counts(band) {
-    next.push(0)
-    next.extend(memory)
-    return next
+// `next` is the rule's memory after a reading in this band.
+spec fn is_next(rule: Rule, memory: [Int], band: Int, next: [Int]) -> Bool {
+  follows(memory, step_for(rule, band), next)
+}
+
+// A memory of `size` hits: the misses since the oldest, and the number of the memory of the others.
+data Link { size: Int, oldest: Int, newer: Int }
+
+// The memories that have arisen, by number, where 0 is the empty one. Each is stored as a link to a
+// shorter one, since as lists, those of `50000 in a row` would have over a billion items.
+pub type Memories {
+  links: List<Link> = [Link { size: 0, oldest: 0, newer: 0 }],
+  known_steps: Map<(Int, Step), Int> = Map(),
+  pub readonly lists: ProofOnly<List<Memory>> = proof_only([[]]),
+}
+  claim @links.size == @lists.size and @lists.size > 0 and @lists[0].is_empty()
+  claim every number in 1..@links.size { is_linked(@lists, number, @links[number]) }
+  claim @links[0].size == 0 and @links[0].oldest == 0
+  claim every key, next in @known_steps {
+    0 <= key.0 < @lists.size
+      and 0 <= next < @lists.size
+      and follows(@lists[key.0], key.1, @lists[next])
   }
 
-  for misses in memory {
-    if misses >= rule.window - rule.needed { break }
-    next.push(misses + 1)
+spec fn is_linked(lists: [Memory], number: Int, link: Link) -> Bool {
+  0 <= link.newer < number < lists.size
+    and lists[number] == lists[link.newer] + [link.oldest]
+    and lists[number].size == link.size
+    and every misses in lists[number] { 0 <= misses <= link.oldest }
+}
+
+pub fn Memories.new() -> Memories { Memories {} }
+
+// Returns the number of the memory after one more step. A rule's memory never gets two numbers, as
+// only one memory and step lead to it without forgetting a hit.
+fn Memories.after(edit self, number: Int, step: Step) -> Int {
+  require 0 <= number < @links.size
+
+  claim (old @lists).is_prefix_of(@lists)
+  claim 0 <= result < @lists.size and follows(@lists[number], step, @lists[result])
+
+  if @known_steps.get((number, step)) is some(known) { return known }
+  if number == 0 and not step.is_hit { return 0 }
+
+  // A breadth-first search has already taken this step from the shorter memory, so this isn't deep.
+  link = @links[number]
+  newer = if number == 0 { 0 } else { @after(link.newer, step) }
+  next = if step.is_hit {
+    @add(newer, link.oldest)
+  } else if link.oldest < step.room {
+    @add(newer, link.oldest + 1)
+  } else {
+    newer
   }
 
+  @known_steps[(number, step)] = next
   next
+}
+
+fn Memories.add(edit self, newer: Int, oldest: Int) -> Int {
+  proved require 0 <= newer < @lists.size and oldest >= 0
+  proved require every misses in @lists[newer] { misses <= oldest }
+
+  claim result == old @lists.size and @lists == old @lists + [(old @lists)[newer] + [oldest]]
+
+  @links.push(Link { size: @links[newer].size + 1, oldest, newer })
+  @lists = proof_only(@lists + [@lists[newer] + [oldest]])
+  @links.size - 1
+}
+
+pub spec fn are_known(lists: [Memory], numbers: [Int]) -> Bool {
+  every number in numbers { 0 <= number < lists.size }
+}
+
+// The memories that have these numbers.
+pub spec fn recall(lists: [Memory], numbers: [Int]) -> List<Memory> {
+  numbers.map(number => lists.get(number) else [])
 }
 
 pub spec fn all_summarize(rules: [Rule], memories: [Memory], history: [Int]) -> Bool {
@@ -81,32 +147,40 @@ pub spec fn leads_to(rules: [Rule], memories: [Memory], band: Int, next: [Memory
   }
 }
 
-// Returns each rule's memory after one more reading, or none if that reading stops the filler.
-pub fn advance(rules: [Rule], memories: [Memory], band: Int) -> List<Memory>? {
+// Returns the number of each rule's memory after one more reading, or none if that reading stops
+// the filler.
+pub fn Memories.advance(edit self, rules: [Rule], numbers: [Int], band: Int) -> List<Int>? {
+  proved require are_known(@lists, numbers)
+
+  claim (old @lists).is_prefix_of(@lists)
   claim if result is some(after) {
-    leads_to(rules, memories, band, after)
+    are_known(@lists, after)
+      and leads_to(rules, recall(old @lists, numbers), band, recall(@lists, after))
   } else {
-    stops_on(rules, memories, band)
+    stops_on(rules, recall(old @lists, numbers), band)
   }
 
-  var next = List<Memory>()
+  spec memories = recall(@lists, numbers)
+  var next = List<Int>()
   for at, rule in rules {
-    memory = remember(rule, memories[at], band)
-    if memory.size >= rule.needed {
-      proof a_full_memory_stops(rules, memories, band, at, memory)
+    invariant (old @lists).is_prefix_of(@lists)
+      and next.size == at
+      and at <= numbers.size
+      and are_known(@lists, next)
+    invariant every i in 0..at {
+      is_next(rules[i], memories[i], band, @lists[next[i]])
+        and @lists[next[i]].size < rules[i].needed
+    }
+
+    number = @after(numbers[at], step_for(rule, band))
+    if @links[number].size >= rule.needed {
+      proof a_full_memory_stops(rules, memories, band, at, @lists[number])
       return none
     }
 
-    next.push(memory)
+    next.push(number)
   }
 
-  proof short_memories_lead_on(rules, memories, band, next)
+  proof short_memories_lead_on(rules, memories, band, recall(@lists, next))
   next
-}
-
-test "a hit is forgotten as soon as it can't be part of a pattern" {
-  rule = Rule { name: "", needed: 4, window: 5, bands: [0] }
-  expect remember(rule, [1], 0) == [0, 1]
-  expect remember(rule, [0, 1], 1) == [1]
-  expect remember(rule, [1], 1) == []
 }

@@ -1,6 +1,30 @@
 // Why a chain stops on the same readings as its rules, before and after it's merged.
 part of chain
 
+spec fn all_known(lists: [Memory], states: [List<Int>]) -> Bool {
+  every state in states { are_known(lists, state) }
+}
+
+// Each state's memories, in place of their numbers.
+spec fn recalled(lists: [Memory], states: [List<Int>]) -> List<List<Memory>> {
+  states.map(state => recall(lists, state))
+}
+
+proof fn states_keep_their_meaning(
+  lists: [Memory],
+  states: [List<Int>],
+  later_lists: [Memory],
+  later_states: [List<Int>],
+) {
+  require all_known(lists, states),
+    lists.is_prefix_of(later_lists),
+    states.is_prefix_of(later_states)
+
+  claim recalled(lists, states).is_prefix_of(recalled(later_lists, later_states))
+
+  prove every state in states { identical(recall(lists, state), recall(later_lists, state)) }
+}
+
 // Each entry of the row is what the rules do from the state `from`.
 spec fn is_row_of(rules: [Rule], states: [List<Memory>], from: Int, row: [Int?]) -> Bool {
   0 <= from < states.size and every band, target in row {

@@ -96,8 +96,34 @@ pub spec fn is_valid(plan: Plan) -> Bool {
     and are_usable(plan.sets, plan.bands.size)
 }
 
+spec fn is_band_form(words: [Str]) -> Bool {
+  words is ["below", _, "healthy", _, "drifting", _]
+    | ["up", "to", _, "healthy", _, "drifting", _]
+    | ["heavier", "healthy", _, "drifting", _]
+}
+
+spec fn is_rule_form(words: [Str]) -> Bool {
+  words is [_, "of", _, "in", _, ..] | [_, "in", "a", "row", "in", _, ..]
+}
+
+// The line is blank, or has all the fixed words of one form, each in its place. There's just one
+// word for each name or number, except in the list that ends a rule or a set.
+spec fn is_well_formed(line: Str) -> Bool {
+  head = line.cut(':').0.words().list()
+  body = line.cut(':').1 else return line.is_empty() or head is ["limit", _]
+  match head {
+    ["band", _] => is_band_form(body.words().list())
+    ["rule", _] => is_rule_form(body.words().list())
+    ["set", _] => body.words().list() is [_, ..]
+    else => false
+  }
+}
+
 pub fn parse(text: Str) -> Plan {
   claim if succeeds { is_valid(result) }
+  claim if succeeds {
+    every line in text.trim_prefix("\u{feff}").lines() { is_well_formed(without_comment(line)) }
+  }
 
   // No band, rule or set is lost in a comment on the line above it.
   claim if succeeds {
@@ -119,6 +145,7 @@ pub fn parse(text: Str) -> Plan {
 // A line is `limit NUMBER`, or else `KIND NAME: WORDS`.
 fn Draft.add_line(edit self, line: Str) {
   claim if succeeds and (old self).is_consistent() { @is_consistent() }
+  claim if succeeds { is_well_formed(line) }
 
   if line.is_empty() { return }
   (head, body) = line.cut(':')
@@ -134,6 +161,7 @@ fn Draft.add_line(edit self, line: Str) {
 
 fn Draft.add_band(edit self, name: Str, words: [Str]) {
   claim if succeeds and (old self).is_consistent() { @is_consistent() }
+  claim if succeeds { is_band_form(words) }
 
   check_new_name("band", name, @band_names)
   (top, chances) = match words {
@@ -157,6 +185,7 @@ fn Draft.add_band(edit self, name: Str, words: [Str]) {
 
 fn Draft.add_rule(edit self, name: Str, words: [Str]) {
   claim if succeeds and (old self).is_consistent() { @is_consistent() }
+  claim if succeeds { is_rule_form(words) }
 
   check_new_name("rule", name, @rules.map(rule => rule.name))
   (needed, window, band_names) = match words {

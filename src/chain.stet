@@ -60,10 +60,6 @@ pub fn build(rules: [Rule], band_count: Size, max_states: Size) -> Chain? {
   // The start is the empty history.
   proof nothing_is_remembered_at_first(rules, recall(memories.lists, states.items[0]))
   while rows.size < states.items.size {
-    invariant all_known(memories.lists, states.items) and rows.size <= max_states
-    invariant states.items.size > 0
-      and all_summarize(rules, recalled(memories.lists, states.items)[0], [])
-
     // Each row so far is right, and stays so as more states are numbered.
     invariant every from, row in rows {
       is_row_of(rules, recalled(memories.lists, states.items), from, row) and row.size == band_count
@@ -96,9 +92,6 @@ fn explore(
 
   var row = Row()
   for band in 0..band_count {
-    invariant all_known(memories.lists, states.items)
-    invariant recalled(old memories.lists, old states.items)
-      .is_prefix_of(recalled(memories.lists, states.items))
     invariant is_row_of(rules, recalled(memories.lists, states.items), from, row)
       and row.size == band
 

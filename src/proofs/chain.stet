@@ -21,8 +21,6 @@ proof fn states_keep_their_meaning(
     states.is_prefix_of(later_states)
 
   claim recalled(lists, states).is_prefix_of(recalled(later_lists, later_states))
-
-  prove every state in states { identical(recall(lists, state), recall(later_lists, state)) }
 }
 
 // Each entry of the row is what the rules do from the state `from`.

@@ -1,24 +1,7 @@
 # Notes
 
 ## Open questions about the spec
-- **When does the drift begin?** The drifting average assumes that the filler has drifted before the
-  first reading, with no history behind it (the usual "zero-state" run length). A drift that begins
-  in the middle of a run can meet a pattern that's already half complete, and is caught sooner. That
-  can change which set is best. With the example's bands, `4 of 5 in low3 low2 low1` beats
-  `10 of 11` below 400 from no history (15.49 readings to 16.57), and loses in mid-run (14.90 to
-  14.67).
-- **Is a last line with no line ending a whole weight?** Yes, since editors save files that way. But
-  a log that's cut off in the middle of `400.3` then stops on a can that weighs 40.
-- **Does any scale end its lines with CR alone?** Such a log is refused. On a pipe, that only happens
-  once the pipe closes, and until then the replay waits and reports no stop.
-- **Which patterns are there?** The spec's one example is "two of three readings running low", so
-  every rule is "at least K of the last N readings are in these bands". Rules about order, such as
-  "six in a row rising", can't be written.
-- **Does a rule wait for a full window?** No. "2 of 3" fires on the second reading if both are low,
-  since no third reading could undo that.
-- **What is the false alarm limit?** It's the least average number of readings that a healthy filler
-  has to run for until a stop. A set whose average is exactly the limit meets it.
-- **What if the only sets that meet the limit never catch the drift?** Then none is recommended.
+None.
 
 ## Rules that must always hold
 1. Replaying a weight log stops at exactly the first reading that completes a pattern. Its readings
@@ -35,6 +18,15 @@
 8. No set is ever left out of a comparison that's printed.
 
 ## Other rules
+- Every rule is "at least K of the last N readings are in these bands". Rules about order, such as
+  "six in a row rising", can't be written.
+- A rule doesn't wait for a full window. "2 of 3" fires on the second reading if both are low.
+- The drifting average is for a filler that has drifted before the first reading, with no history
+  behind it (the usual "zero-state" run length).
+- The false alarm limit is the least average number of readings that a healthy filler has to run for
+  until a stop. A set whose average is exactly the limit meets it.
+- If the only sets that meet the limit never catch the drift, none is recommended.
+- Averages are exact however wide the window, even where that takes minutes.
 - If sets tie on the drift, the one with the longest healthy average is recommended, and then the
   one that's listed first.
 - Averages are printed to the nearest hundredth, with a half rounded up. So 199.999 is printed as
@@ -47,3 +39,6 @@
 - A replay needs a whole valid plan, though it doesn't use the chances or the limit.
 - A replay refuses a line that isn't a weight if it comes before the stop, and ignores any after
   the stop.
+- A log's last line is a whole weight even with no line ending, since editors save files that way.
+- A log whose lines end with CR alone is refused. On a pipe, that's only once the pipe closes.
+- A stray CR or form feed before a log line's `#` is like a space, so `#N/A` is still refused.

@@ -27,9 +27,10 @@ many are left once the equivalent ones are merged.
 
 The chain grows quickly with a rule's window. The example takes a hundredth of a second, `14 of 17`
 on both sides (4,759 states) takes seconds, and `16 of 20` on both sides (31,007) takes about six
-minutes. A warning is printed for a set with 10,000 histories or more. If any set has more than
-50,000, as `20 of 40` does, the plan is refused before any set is solved, though `replay` still takes
-it. No set's averages are printed until they're all done.
+minutes. So does `2 of 50000`, which has exactly 50,000 histories. A warning is printed for a set
+with 10,000 histories or more. If any set has more than 50,000, as `20 of 40` does, the plan is
+refused before any set is solved, though `replay` still takes it. No set's averages are printed
+until they're all done.
 
 ## Replaying a log
 
@@ -77,6 +78,15 @@ Define each name before you use it. Any `#` begins a comment, and blank lines ar
 plan or a log, lines end with LF or CR LF. A file whose lines are parted in another way, such as by
 CR alone, is refused.
 
+## Limits
+
+- A drift that begins in mid-run can reverse the order of two close sets, since the averages start
+  from no history. With the example's bands, `4 of 5 in low3 low2 low1` beats `10 of 11` below 400
+  from no history (15.49 readings to 16.57), and loses in mid-run (14.90 to 14.67).
+- A last line with no line ending counts as a whole weight, even if it was cut off. A log that ends
+  in the middle of `400.3` can stop on a can that weighs 40.
+- A pipe whose lines end with CR alone gets no answer until it closes, and is then refused.
+
 ## What's proved, and what's tested
 
 The proofs are about any answer that's given. They don't show that a run finishes, or fits in
@@ -94,14 +104,18 @@ Proved, for any rules, chances and readings:
   with its own averages. The set that the report names meets the plan's limit and does catch the
   drift, and no set that meets the limit catches it faster. There's a recommendation whenever any
   set qualifies.
+- **No set is solved** until every set of the plan is known to have at most 50,000 histories.
 - **A replay's readings** are the weights on the log's lines, in order, with their signs and all
   their digits. None is skipped, and a line that isn't a weight, a comment or blank is never passed
-  over. Each is in the lightest band that admits it.
+  over. A line such as `#N/A` is no comment. Each reading is in the lightest band that admits it.
+- **"No stop"** is only reported if there was at least one reading.
 - **A replay's stop.** It uses the rules of the set that you name, and goes on until a reading
   completes a pattern or the log ends. It takes no reading after that, so there's one stop, and the
   report gives that reading's number. The rules that it finds to have fired are just those that did.
 - **A plan that's accepted** has chances that add up to exactly 1 for each filler, bands that rise
-  and cover every weight, and at least one set, whose rules count only those bands.
+  and cover every weight, and at least one set, whose rules count only those bands. Each of its
+  lines has one of the forms under "Writing a plan", with every fixed word in its place and just one
+  word for each number, chance or new name.
 - **A comment** never hides a weight or a line of a plan that follows it after a lone CR.
 
 Checked on every run, with a panic and no answer if the check fails:
@@ -113,9 +127,13 @@ Only tested:
   models' on generated plans, of up to four rules, five bands, windows of seven and chances with 18
   places. They also match those that Champ and Woodall published for the Western Electric rules.
 - That merging leaves no two equivalent states, and how a tie between sets is broken.
-- That every line of a plan is used, and its words are read as they're meant. That a valid plan or
-  log is accepted, and that a plan's other mistakes are refused.
+- That histories are counted rightly, that only a set with more than 50,000 is refused, that the
+  first such set is named, and that counting them takes little memory.
+- That every line of a plan is used, and its numbers and names are read as they're meant. That a
+  valid plan or log is accepted, and that a plan's other mistakes are refused. The tests spoil each
+  word of each kind of line.
 - That rarer line endings, such as a form feed, hide nothing either.
 - Which side of a band's edge a weight falls on, and that a replay ignores the lines after its stop.
-- The rest of what's printed: the table's cells, the text of each number, and the rules and readings
-  that are listed under a stop. So are the command line, writing the report and the exit codes.
+- The rest of what's printed: that the table has a row for each set, its cells, the text of each
+  number, and the rules and readings that are listed under a stop. So are the command line, writing
+  the report and the exit codes.

@@ -17,6 +17,22 @@ pub fn Fraction.is_less_than(self, other: Fraction) -> Bool {
   @numerator.mul(other.denominator).compare(other.numerator.mul(@denominator)) < 0
 }
 
+pub fn Fraction.in_lowest_terms(self) -> Fraction {
+  claim result.numerator.value() * @denominator.value()
+    == @numerator.value() * result.denominator.value()
+
+  common = @numerator.gcd(@denominator)
+  Fraction { numerator: divided(@numerator, common), denominator: divided(@denominator, common) }
+}
+
+fn divided(number: Nat, factor: Nat) -> Nat {
+  claim result.value() * factor.value() == number.value()
+
+  division = number.div_rem(factor) else panic("a factor isn't zero")
+  if not division.remainder.is_zero() { panic("a factor leaves no remainder") }
+  division.quotient
+}
+
 fn Fraction.hundredths(self) -> Integer {
   // It's the nearest, and a half is rounded up.
   spec error = result.value() * @denominator.value() - 100 * @numerator.value()
@@ -39,6 +55,7 @@ pub fn Fraction.exact_text(self) -> Text {
 
 expect Fraction(2, 3).is_less_than(Fraction(3, 4))
 expect not Fraction(2, 4).is_less_than(Fraction(1, 2))
+expect Fraction(12, 18).in_lowest_terms() == Fraction(2, 3)
 expect Fraction(1, 3).rounded_text() == "0.33"
 expect Fraction(1005, 1000).rounded_text() == "1.01"
 expect Fraction(999_999_999, 1000).rounded_text() == "1,000,000.00"

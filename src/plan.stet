@@ -16,15 +16,15 @@ pub data Plan { bands: List<Band>, sets: List<RuleSet>, limit: Limit }
 pub data Mistake { line: Int? = none, message: Text }
 
 // A chance as it's written, where `rest` is whatever the other bands leave.
-type Share = given(Chance) | rest
+type Cell = given(Chance) | rest
 
 // One filler's chances, for the bands that have been read so far.
-type Column { filler: Text, shares: List<Share> = [], total: Chance = 0 }
-  claim @total.units == @shares.sum(share => given_units(share))
-  claim @shares.count(share => share is :rest) <= 1
+type Column { filler: Text, cells: List<Cell> = [], total: Chance = 0 }
+  claim @total.units == @cells.sum(cell => given_units(cell))
+  claim @cells.count(cell => cell is :rest) <= 1
 
-spec fn given_units(share: Share) -> Int {
-  if share is :given(chance) { chance.units } else { 0 }
+spec fn given_units(cell: Cell) -> Int {
+  if cell is :given(chance) { chance.units } else { 0 }
 }
 
 // What the lines so far have said.
@@ -78,8 +78,8 @@ spec fn are_usable(sets: [RuleSet], band_count: Int) -> Bool {
 
 spec fn Draft.is_consistent(self) -> Bool {
   @band_names.size == @tops.size
-    and @healthy.shares.size == @tops.size
-    and @drifting.shares.size == @tops.size
+    and @healthy.cells.size == @tops.size
+    and @drifting.cells.size == @tops.size
     and is_rising(@tops)
     and are_defined(@rules, @tops.size)
     and are_usable(@sets, @tops.size)
@@ -177,8 +177,8 @@ fn Draft.add_band(edit self, name: Str, words: [Str]) {
     fail mistake("band {name} has to be heavier than the band before it")
   }
 
-  @healthy.add(parse_share(healthy))
-  @drifting.add(parse_share(drifting))
+  @healthy.add(parse_cell(healthy))
+  @drifting.add(parse_cell(drifting))
   @band_names.push(name)
   @tops.push(top)
 }
@@ -241,30 +241,30 @@ fn Draft.finish(self) -> Plan {
   Plan { bands, sets: @sets, limit }
 }
 
-fn Column.add(edit self, share: Share) {
-  match share {
+fn Column.add(edit self, cell: Cell) {
+  match cell {
     :given(chance) => {
       total = @total + chance
       @total = Chance.of(total)
         else fail mistake("the {@filler} chances so far add up to {plain(total)}, which is over 1")
     }
-    :rest => if @shares.has(:rest) { fail mistake("only one {@filler} chance can be `rest`") }
+    :rest => if @cells.has(:rest) { fail mistake("only one {@filler} chance can be `rest`") }
   }
 
-  @shares.push(share)
+  @cells.push(cell)
 }
 
 fn Column.chances(self) -> List<Chance> {
-  claim if succeeds { result.size == @shares.size and result.sum() == 1 }
+  claim if succeeds { result.size == @cells.size and result.sum() == 1 }
 
   // No chance that was written is adjusted to make them add up.
   claim if succeeds {
-    every at, share in @shares {
-      if share is :given(chance) { result[at] == chance }
+    every at, cell in @cells {
+      if cell is :given(chance) { result[at] == chance }
     }
   }
 
-  if @total != 1 and not @shares.has(:rest) {
+  if @total != 1 and not @cells.has(:rest) {
     fail mistake(
       "the {@filler} chances add up to {plain(@total)} and not 1. If that's from rounding, write "
         + "`rest` for the largest"
@@ -272,22 +272,22 @@ fn Column.chances(self) -> List<Chance> {
   }
 
   chances: List<Chance> =
-    @shares.map(share => if share is :given(chance) { chance } else { 1 - @total })
-  proof rest_adds_up(@shares, chances, (1 - @total).units)
+    @cells.map(cell => if cell is :given(chance) { chance } else { 1 - @total })
+  proof rest_adds_up(@cells, chances, (1 - @total).units)
   chances
 }
 
-proof fn rest_adds_up(shares: [Share], chances: [Chance], rest: Int) {
-  require chances.size == shares.size
-  require every at, share in shares {
-    chances[at].units == if share is :rest { rest } else { given_units(share) }
+proof fn rest_adds_up(cells: [Cell], chances: [Chance], rest: Int) {
+  require chances.size == cells.size
+  require every at, cell in cells {
+    chances[at].units == if cell is :rest { rest } else { given_units(cell) }
   }
 
   claim chances.sum().units
-    == shares.sum(share => given_units(share)) + rest * shares.count(share => share is :rest)
+    == cells.sum(cell => given_units(cell)) + rest * cells.count(cell => cell is :rest)
 
-  if not shares.is_empty() {
-    rest_adds_up(shares[..shares.size - 1], chances[..shares.size - 1], rest)
+  if not cells.is_empty() {
+    rest_adds_up(cells[..cells.size - 1], chances[..cells.size - 1], rest)
   }
 }
 
@@ -330,7 +330,7 @@ fn parse_count(word: Str) -> Int {
   fail mistake("{word} isn't a number of readings, which is a whole number from 1 up")
 }
 
-fn parse_share(word: Str) -> Share {
+fn parse_cell(word: Str) -> Cell {
   if word == "rest" { return :rest }
   :given(
     read_chance(word) else fail mistake(

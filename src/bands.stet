@@ -10,7 +10,7 @@ pub type Chance = Proportion where 0 <= it <= 1
 // Where a band ends. It begins where the band before it ends.
 pub type Top = below(Weight) | up_to(Weight) | open
 
-pub data Band { name: Text, top: Top, healthy: Chance, drifting: Chance }
+pub data Band { name: Text, top: Top }
 
 pub table Top.admits(self, weight: Weight) -> Bool {
   :below(edge) | _ => weight < edge

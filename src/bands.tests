@@ -1,4 +1,4 @@
-fn ending_at(top: Top) -> Band { Band { name: "", top, healthy: 0, drifting: 0 } }
+fn ending_at(top: Top) -> Band { Band { name: "", top } }
 
 test "a weight on an edge belongs to the side that the plan says" {
   bands = [ending_at(:below(398)), ending_at(:up_to(402)), ending_at(:open)]

@@ -4,14 +4,22 @@ import ./average { average_readings, is_average }
 import ./bands { Band }
 import ./chain { Chain }
 import ./fraction { Fraction }
-import ./plan { Limit, Plan, Readings, RuleSet }
+import ./overall { Weighted, is_overall, overall_of }
+import ./plan { Drift, Limit, Plan, Readings, RuleSet, is_valid }
 import ./recommend { Outlook, is_best, meets }
 
-pub data Candidate { name: Text, histories: Size, states: Size, outlook: Outlook }
+pub data Candidate {
+  name: Text,
+  histories: Size,
+  states: Size,
+  by_drift: List<Weighted>,  // In the order of the plan's drifts.
+  outlook: Outlook,
+}
 
 // `recommended` is a position in `candidates`.
 pub type Comparison {
   pub readonly candidates: List<Candidate>,
+  pub readonly drifts: List<Drift>,
   pub readonly limit: Limit,
   pub readonly recommended: Size?,
 }
@@ -26,23 +34,36 @@ pub const max_histories = 50_000
 
 pub data TooManyHistories { set_name: Text }
 
-// The candidate has this set's name, and its exact average for each filler.
-pub spec fn is_study_of(candidate: Candidate, set: RuleSet, bands: [Band]) -> Bool {
+// The candidate has this set's name, its exact average for each filler, and the drifts' mean.
+pub spec fn is_study_of(candidate: Candidate, set: RuleSet, plan: Plan) -> Bool {
   candidate.name == set.name
-    and is_average(candidate.outlook.healthy, set.rules, bands.map(band => band.healthy))
-    and is_average(candidate.outlook.drifting, set.rules, bands.map(band => band.drifting))
+    and is_average(candidate.outlook.healthy, set.rules, plan.healthy)
+    and candidate.by_drift.size == plan.drifts.size
+    and (every at, drift in plan.drifts {
+      is_average(candidate.by_drift[at].average, set.rules, drift.chances)
+        and candidate.by_drift[at].share == drift.share
+    })
+    and is_overall(candidate.outlook.overall, candidate.by_drift)
 }
 
 // Each of the plan's sets is listed, in order, and they're held to the plan's limit.
 pub spec fn is_comparison_of(comparison: Comparison, plan: Plan) -> Bool {
   comparison.limit == plan.limit
+    and comparison.drifts == plan.drifts
     and comparison.candidates.size == plan.sets.size
-    and every at, set in plan.sets { is_study_of(comparison.candidates[at], set, plan.bands) }
+    and every at, set in plan.sets { is_study_of(comparison.candidates[at], set, plan) }
 }
 
 // Calls `on_large` with a set's name before solving it, if it has many histories.
 pub fn compare(plan: Plan, on_large: fn(Str)) -> Comparison {
+  proved require is_valid(plan)
+
   claim if succeeds { is_comparison_of(result, plan) }
+
+  // No drift can go on for ever under the recommended set, however rare that drift is.
+  claim if succeeds and result.recommended is some(best) {
+    every drift in result.candidates[best].by_drift { drift.average is :finite(_) }
+  }
 
   // No set is merged or solved until every set is known to be small enough.
   claim before study(_, _, _) {
@@ -57,15 +78,15 @@ pub fn compare(plan: Plan, on_large: fn(Str)) -> Comparison {
   var candidates = List<Candidate>()
   for done, set in plan.sets {
     invariant candidates.size == done and every at, candidate in candidates {
-      is_study_of(candidate, plan.sets[at], plan.bands) and candidate.histories <= max_histories
+      is_study_of(candidate, plan.sets[at], plan) and candidate.histories <= max_histories
     }
 
-    candidates.push(study(set, plan.bands, () => on_large(set.name)))
+    candidates.push(study(set, plan, () => on_large(set.name)))
   }
 
   outlooks = candidates.map(candidate => candidate.outlook)
   recommended = recommend.recommend(outlooks, as_fraction(plan.limit))
-  Comparison { candidates, limit: plan.limit, recommended }
+  Comparison { candidates, drifts: plan.drifts, limit: plan.limit, recommended }
 }
 
 pub fn Comparison.meets_limit(self, candidate: Candidate) -> Bool {
@@ -79,21 +100,31 @@ fn histories_of(set: RuleSet, bands: [Band]) -> Chain {
     else fail TooManyHistories { set_name: set.name }
 }
 
-fn study(set: RuleSet, bands: [Band], on_large: fn()) -> Candidate {
+fn study(set: RuleSet, plan: Plan, on_large: fn()) -> Candidate {
+  proved require is_valid(plan)
+
   claim if succeeds {
-    is_study_of(result, set, bands) and result.histories <= max_histories
+    is_study_of(result, set, plan) and result.histories <= max_histories
   }
 
-  histories = histories_of(set, bands)
+  histories = histories_of(set, plan.bands)
   if histories.rows.size >= many_histories { on_large() }
   merged = histories.merged()
-  (healthy, drifting) = parallel.both_complete(
-    () => average_readings(set.rules, merged, bands.map(band => band.healthy)),
-    () => average_readings(set.rules, merged, bands.map(band => band.drifting)),
+  (healthy, by_drift) = parallel.both_complete(
+    () => average_readings(set.rules, merged, plan.healthy),
+    () => parallel.map(plan.drifts, drift => {
+      Weighted { average: average_readings(set.rules, merged, drift.chances), share: drift.share }
+    }),
   )
 
-  outlook = Outlook { healthy, drifting }
-  Candidate { name: set.name, histories: histories.rows.size, states: merged.rows.size, outlook }
+  outlook = Outlook { healthy, overall: overall_of(by_drift) }
+  Candidate {
+    name: set.name,
+    histories: histories.rows.size,
+    states: merged.rows.size,
+    by_drift,
+    outlook,
+  }
 }
 
 fn as_fraction(limit: Limit) -> Fraction {

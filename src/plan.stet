@@ -1,6 +1,8 @@
 // Reads the quality manager's plan: bands, rules, candidate rule sets and the false alarm limit.
 // README.md describes the format.
+import big { Nat }
 import ./bands { Band, Chance, Proportion, Top, Weight }
+import ./overall { Share }
 import ./rules { Rule }
 
 pub data RuleSet { name: Text, rules: List<Rule> }
@@ -10,7 +12,17 @@ pub type Readings = Decimal(9)
 // The fewest readings that a healthy filler may average until a stop.
 pub type Limit = Readings where it >= 1
 
-pub data Plan { bands: List<Band>, sets: List<RuleSet>, limit: Limit }
+// A plan with typed chances has one drift, which has no name.
+pub data Drift { name: Text?, share: Share, chances: List<Chance> }
+
+// Each filler has a chance for each band.
+pub data Plan {
+  bands: List<Band>,
+  healthy: List<Chance>,
+  drifts: List<Drift>,
+  sets: List<RuleSet>,
+  limit: Limit,
+}
 
 // `line` is none if the mistake is in the plan as a whole.
 pub data Mistake { line: Int? = none, message: Text }
@@ -85,11 +97,16 @@ spec fn Draft.is_consistent(self) -> Bool {
     and are_usable(@sets, @tops.size)
 }
 
+spec fn are_chances(chances: [Chance], band_count: Int) -> Bool {
+  chances.size == band_count and chances.sum() == 1
+}
+
 // Each filler's chances add up to exactly 1, the bands rise and cover every weight, and there are
 // sets, whose rules count only those bands.
 pub spec fn is_valid(plan: Plan) -> Bool {
-  plan.bands.map(band => band.healthy).sum() == 1
-    and plan.bands.map(band => band.drifting).sum() == 1
+  are_chances(plan.healthy, plan.bands.size)
+    and not plan.drifts.is_empty()
+    and (every drift in plan.drifts { are_chances(drift.chances, plan.bands.size) })
     and is_rising(plan.bands.map(band => band.top))
     and (plan.bands.last() is some(heaviest) and heaviest.top is :open)
     and not plan.sets.is_empty()
@@ -231,14 +248,11 @@ fn Draft.finish(self) -> Plan {
   }
 
   healthy = @healthy.chances()
-  drifting = @drifting.chances()
+  drift = Drift { name: none, share: Nat.from_u64(1), chances: @drifting.chances() }
   if @sets.is_empty() { fail mistake("there's no `set` of rules") }
   limit = @limit else fail mistake("there's no false alarm `limit`")
-  bands = List.filled_by(@tops.size, at => {
-    Band { name: @band_names[at], top: @tops[at], healthy: healthy[at], drifting: drifting[at] }
-  })
-
-  Plan { bands, sets: @sets, limit }
+  bands = List.filled_by(@tops.size, at => Band { name: @band_names[at], top: @tops[at] })
+  Plan { bands, healthy, drifts: [drift], sets: @sets, limit }
 }
 
 fn Column.add(edit self, cell: Cell) {

@@ -22,10 +22,12 @@ fn mistake_with(from: Str, to: Str) -> Text {
 test "reads every kind of line" {
   plan = parse(sample)
   expect plan.bands == [
-    Band { name: "low", top: :below(398.5), healthy: 0.1, drifting: 0.5 },
-    Band { name: "fine", top: :up_to(402), healthy: 0.75, drifting: 0.45 },
-    Band { name: "high", top: :open, healthy: 0.15, drifting: 0.05 },
+    Band { name: "low", top: :below(398.5) },
+    Band { name: "fine", top: :up_to(402) },
+    Band { name: "high", top: :open },
   ]
+  expect plan.healthy == [0.1, 0.75, 0.15]
+  expect plan.drifts == [Drift { name: none, share: Nat.from_u64(1), chances: [0.5, 0.45, 0.05] }]
   off_target = Rule { name: "off_target", needed: 4, window: 4, bands: [2, 0] }
   two_low = Rule { name: "two_low", needed: 2, window: 3, bands: [0] }
   expect plan.sets == [RuleSet { name: "both", rules: [off_target, two_low] }]
@@ -184,8 +186,8 @@ test "a damaged plan is read or refused, with no panic" (position: u16, new_byte
   at = Int(position) % bytes.size
   if new_byte is some(byte) { bytes[at] = byte } else { bytes.truncate(at) }
   plan = parse(bytes.utf8_lossy()) catch _ { return }
-  expect plan.bands.sum(band => band.healthy.units) == 1_000_000_000_000_000_000
-  expect plan.bands.sum(band => band.drifting.units) == 1_000_000_000_000_000_000
+  expect plan.healthy.sum(chance => chance.units) == 1_000_000_000_000_000_000
+  expect plan.drifts[0].chances.sum(chance => chance.units) == 1_000_000_000_000_000_000
 }
 
 type PercentUnits = Int where 0 <= it <= 1_000_000_000_000_000_000
@@ -204,10 +206,10 @@ test "an edge, a chance and the limit are each read as they're written" (
     limit {limit.text()}
     """
   plan = parse(text)
-  [low, high] = plan.bands else panic("there are two bands")
-  expect low.top == :below(edge) and plan.limit == limit
-  expect low.healthy == healthy and high.healthy == 1 - healthy
-  expect high.drifting.units == percent and low.drifting == 1 - high.drifting
+  [low, high] = plan.drifts[0].chances else panic("there are two bands")
+  expect plan.bands[0].top == :below(edge) and plan.limit == limit
+  expect plan.healthy == [healthy, 1 - healthy]
+  expect high.units == percent and low == 1 - high
 }
 
 test "an edge keeps its minus sign" {

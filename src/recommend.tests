@@ -1,5 +1,5 @@
-fn outlook(healthy: u64, drifting: u64) -> Outlook {
-  Outlook { healthy: :finite(Fraction(healthy, 1)), drifting: :finite(Fraction(drifting, 1)) }
+fn outlook(healthy: u64, overall: u64) -> Outlook {
+  Outlook { healthy: :finite(Fraction(healthy, 1)), overall: :finite(Fraction(overall, 1)) }
 }
 
 const limit = Fraction(200, 1)
@@ -24,5 +24,5 @@ test "a tie goes to the fewest false alarms, and then to the first" {
 test "a set that never stops a healthy filler can win, unless it never catches the drift" {
   quiet = Outlook { ..outlook(0, 20), healthy: :endless }
   expect recommend([outlook(300, 20), quiet], limit) == 1
-  expect recommend([Outlook { healthy: :endless, drifting: :endless }], limit) is none
+  expect recommend([Outlook { healthy: :endless, overall: :endless }], limit) is none
 }

@@ -1,25 +1,50 @@
 // What the commands print.
 import unicode
-import ./comparison { Comparison }
+import ./average { Average }
+import ./comparison { Candidate, Comparison }
+import ./plan { Drift }
 import ./replay { Replay }
+
+// A column of averages has a heading in the table, and a label among the exact averages.
+data Title { heading: Text, label: Text }
+
+fn filler_titles(drifts: [Drift]) -> List<Title> {
+  [Title { heading: "Healthy", label: "healthy" }] + drifts.map(drift => {
+    Title { heading: drift.name else "Drifting", label: drift.name else "drifting" }
+  })
+}
+
+// With one drift, Overall would only repeat its column.
+fn has_overall(comparison: Comparison) -> Bool { comparison.drifts.size > 1 }
+
+fn average_titles(comparison: Comparison) -> List<Title> {
+  var titles = filler_titles(comparison.drifts)
+  if has_overall(comparison) { titles.push(Title { heading: "Overall", label: "overall" }) }
+  titles
+}
+
+fn averages_of(comparison: Comparison, candidate: Candidate) -> List<Average> {
+  var averages = [candidate.outlook.healthy] + candidate.by_drift.map(drift => drift.average)
+  if has_overall(comparison) { averages.push(candidate.outlook.overall) }
+  averages
+}
 
 pub fn comparison_text(comparison: Comparison) -> Text {
   claim result.ends_with("\n{verdict(comparison)}\n")
 
-  var rows: List<List<Text>> = [["Set", "Histories", "Merged", "Healthy", "Drifting", "Limit"]]
+  headings = average_titles(comparison).map(title => title.heading)
+  var rows: List<List<Text>> = [["Set", "Histories", "Merged"] + headings + ["Limit"]]
   for candidate in comparison.candidates {
-    rows.push([
-      candidate.name,
-      candidate.histories.with_commas(),
-      candidate.states.with_commas(),
-      candidate.outlook.healthy.rounded_text(),
-      candidate.outlook.drifting.rounded_text(),
-      if comparison.meets_limit(candidate) { "met" } else { "missed" },
-    ])
+    rows.push(
+      [candidate.name, candidate.histories.with_commas(), candidate.states.with_commas()]
+        + averages_of(comparison, candidate).map(average => average.rounded_text())
+        + [if comparison.meets_limit(candidate) { "met" } else { "missed" }]
+    )
   }
 
   limit = comparison.limit.text().without_trailing_zeros().with_commas()
-  grid = unicode.format_table(rows, [:left, :right, :right, :right, :right])
+  grid =
+    unicode.format_table(rows, [:left, :right, :right] + headings.map(_ => unicode.Align.right))
   "Average readings until a stop. A healthy filler has to average at least {limit}.\n\n"
     + "{grid}\n{verdict(comparison)}\n"
 }
@@ -33,22 +58,26 @@ fn verdict(comparison: Comparison) -> Text {
   if comparison.recommended is some(at) {
     best = comparison.candidates[at]
     return "Recommended: {best.name}\n"
-      + "It catches the drift in {best.outlook.drifting.rounded_text()} readings on average."
+      + "It catches the drift in {best.outlook.overall.rounded_text()} readings on average."
   }
 
-  if comparison.candidates.any(candidate => comparison.meets_limit(candidate)) {
-    "No set is recommended: those that meet the false alarm limit never catch the drift."
-  } else {
+  if not comparison.candidates.any(candidate => comparison.meets_limit(candidate)) {
     "No set is recommended: none meets the false alarm limit."
+  } else if has_overall(comparison) {
+    "No set is recommended: none that meets the false alarm limit catches every drift."
+  } else {
+    "No set is recommended: those that meet the false alarm limit never catch the drift."
   }
 }
 
 // A fraction can have thousands of digits, so each gets a line and not a cell.
 pub fn exact_text(comparison: Comparison) -> Text {
+  titles = average_titles(comparison)
   var text = "\nExact averages:\n"
   for candidate in comparison.candidates {
-    text.add("{candidate.name} healthy {candidate.outlook.healthy.exact_text()}\n")
-    text.add("{candidate.name} drifting {candidate.outlook.drifting.exact_text()}\n")
+    for at, average in averages_of(comparison, candidate) {
+      text.add("{candidate.name} {titles[at].label} {average.exact_text()}\n")
+    }
   }
 
   text

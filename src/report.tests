@@ -1,0 +1,73 @@
+import big { Nat }
+import ./bands { Chance }
+import ./comparison { compare }
+import ./plan { Plan, parse }
+
+// Each set stops on one reading, so its average is 1 over the chance of its band.
+const one_sided = """
+  band low:  below 398  healthy 0.01  drifting 0
+  band fine: up to 402  healthy rest  drifting 1
+  band high: heavier    healthy 0.02  drifting 0
+  rule under: 1 of 1 in low
+  rule over: 1 of 1 in high
+  set highs: over
+  set lows: under
+  limit 50
+  """
+
+fn drift(name: Str, share: u64, take chances: List<Chance>) -> Drift {
+  Drift { name, share: Nat.from_u64(share), chances }
+}
+
+fn compared(take drifts: List<Drift>) -> Comparison {
+  compare(Plan { ..parse(one_sided), drifts }, _ => {})
+}
+
+fn light_and_heavy(light: u64, heavy: u64) -> Comparison {
+  compared([drift("light", light, [0.5, 0.4, 0.1]), drift("heavy", heavy, [0.1, 0.4, 0.5])])
+}
+
+test "each drift has a column, and Overall follows them" {
+  expect comparison_text(light_and_heavy(1, 2)) + exact_text(light_and_heavy(1, 2)) == """
+    Average readings until a stop. A healthy filler has to average at least 50.
+
+    Set    Histories  Merged  Healthy  light  heavy  Overall  Limit
+    highs          1       1    50.00  10.00   2.00     4.67  met
+    lows           1       1   100.00   2.00  10.00     7.33  met
+
+    Recommended: highs
+    It catches the drift in 4.67 readings on average.
+
+    Exact averages:
+    highs healthy 50
+    highs light 10
+    highs heavy 2
+    highs overall 14/3
+    lows healthy 100
+    lows light 2
+    lows heavy 10
+    lows overall 22/3
+
+    """
+}
+
+test "the exact Overall decides, and a tie goes to the fewest false alarms" {
+  many: u64 = 1_000_000_000_000_000_000
+  expect verdict(light_and_heavy(2, 1)).starts_with("Recommended: lows\n")
+  expect verdict(light_and_heavy(many, many + 1)).starts_with("Recommended: highs\n")
+  expect verdict(light_and_heavy(many, many)).starts_with("Recommended: lows\n")
+}
+
+test "a set that misses one drift isn't recommended, however fast it catches the others" {
+  jam = drift("jam", 1000, [0.99, 0, 0.01])
+  expect verdict(compared([jam, drift("heavy", 1, [0, 0, 1])])).starts_with("Recommended: highs\n")
+  expect verdict(compared([drift("jam", 1, [1, 0, 0]), drift("heavy", 1, [0, 0, 1])]))
+    == "No set is recommended: none that meets the false alarm limit catches every drift."
+}
+
+test "a lone drift keeps its name as it's written, and has no Overall" {
+  lone = compared([drift("drifting", 3, [0, 1, 0])])
+  expect comparison_text(lone).contains("\nSet    Histories  Merged  Healthy  drifting  Limit\n")
+  expect verdict(lone).ends_with("those that meet the false alarm limit never catch the drift.")
+  expect not exact_text(lone).contains("overall")
+}

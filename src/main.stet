@@ -15,6 +15,7 @@ data Options { command: Command }
 
 type Command =
   | compare(plan: cli.File, Compare)  // print each set's averages, and recommend one
+  | chances(plan: cli.File)  // print each band's chance for each filler
   | replay(plan: cli.File, set: Text, log: cli.FileOrDash)  // find the first stop in a weight log
 
 data Compare {
@@ -80,6 +81,17 @@ fn compare_sets(plan_file: cli.File, options: Compare) -> Answer {
   var text = report.comparison_text(compared)
   if options.exact { text.add(report.exact_text(compared)) }
   Answer { text, is_bad_news: compared.recommended is none }
+}
+
+fn list_chances(plan_file: cli.File) -> Answer {
+  // These are the chances that `compare` would get from the same file.
+  claim if succeeds {
+    any read_plan(file) returned written {
+      file == plan_file and result.text == report.chances_text(written)
+    }
+  }
+
+  Answer { text: report.chances_text(read_plan(plan_file)), is_bad_news: false }
 }
 
 // The lines of the log that have been read so far.
@@ -160,6 +172,7 @@ fn replay_log(plan_file: cli.File, set_name: Str, log: cli.FileOrDash) -> Answer
 fn run(command: Command) -> Answer {
   match command {
     :compare(plan_file, options) => compare_sets(plan_file, options)
+    :chances(plan_file) => list_chances(plan_file)
     :replay(plan_file, set_name, log) => replay_log(plan_file, set_name, log)
   }
 }

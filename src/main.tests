@@ -195,6 +195,42 @@ test "compare names the first set that's too wide, and replay still takes it" wi
   })
 }
 
+test "chances prints typed chances as plain decimals, and works out `rest`" with scenarios {
+  with_tool(() => {
+    typed = """
+      band low: below 396 healthy 2.3% drifting 16%
+      band fine: up to 404 healthy rest drifting rest
+      band high: heavier healthy 0.023 drifting 0
+      rule out: 1 of 1 in low high
+      set limits: out
+      limit 20
+      """
+    write_file("plan", typed)
+    stdout = """
+      Band  Healthy  Drifting
+      low   0.023    0.16
+      fine  0.954    0.84
+      high  0.023    0
+
+      """
+    expect run_command("chances plan") == CommandResult { stdout }
+
+    write_file("plan", typed.replace("2.3%", "1e-18").replace("16%", "100%"))
+    expect run_command("chances plan").stdout.lines()[1] == "low   0.000000000000000001  1"
+  })
+}
+
+test "chances takes a set of any size, but not a bad plan" with scenarios {
+  with_tool(() => {
+    expected = run_command("chances plan")
+    expect expected.exit_code == 0
+    write_file("plan", "{small_plan}\nrule half_low: 20 of 40 in low\nset wide: half_low")
+    expect run_command("chances plan") == expected
+    write_file("plan", small_plan.replace("2 of 3", "3 of 2"))
+    expect run_command("chances plan") == refused("plan, line 5: 3 of 2 can never happen")
+  })
+}
+
 test "two rules that fire on the same reading cause one stop" with scenarios {
   with_tool(() => {
     write_file("log", "# Monday\r\n400\r\n397.50\r\n\r\n398  # new lid\r\n389\r\n380\r\n")

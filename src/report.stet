@@ -1,11 +1,12 @@
 // What the commands print.
 import unicode
 import ./average { Average }
+import ./bands { Chance }
 import ./comparison { Candidate, Comparison }
-import ./plan { Drift }
+import ./plan { Drift, Plan }
 import ./replay { Replay }
 
-// A column of averages has a heading in the table, and a label among the exact averages.
+// A column has a heading in a table, and a label among the exact averages.
 data Title { heading: Text, label: Text }
 
 fn filler_titles(drifts: [Drift]) -> List<Title> {
@@ -82,6 +83,20 @@ pub fn exact_text(comparison: Comparison) -> Text {
 
   text
 }
+
+pub fn chances_text(plan: Plan) -> Text {
+  var rows: List<List<Text>> = [["Band"] + filler_titles(plan.drifts).map(title => title.heading)]
+  for at, band in plan.bands {
+    rows.push(
+      [band.name, chance_text(plan.healthy[at])]
+        + plan.drifts.map(drift => chance_text(drift.chances[at]))
+    )
+  }
+
+  unicode.format_table(rows, [])
+}
+
+fn chance_text(chance: Chance) -> Text { chance.text().without_trailing_zeros() }
 
 pub fn replay_text(replay: Replay) -> Text {
   // "No stop" is an all-clear, which can't be given unless a can was weighed.

@@ -1,7 +1,9 @@
-// Reads the quality manager's plan: bands, rules, candidate rule sets and the false alarm limit.
-// README.md describes the format.
-import big { Nat }
+// Reads the quality manager's plan: fillers, bands, rules, candidate rule sets and the false alarm
+// limit. README.md describes the format.
+import big { Integer, Nat }
+import system
 import ./bands { Band, Chance, Proportion, Top, Weight }
+import ./filler { Filler, Width }
 import ./overall { Share }
 import ./rules { Rule }
 
@@ -39,12 +41,24 @@ spec fn given_units(cell: Cell) -> Int {
   if cell is :given(chance) { chance.units } else { 0 }
 }
 
+data DescribedDrift { name: Text, share: Share, filler: Filler }
+
+// What the `healthy`, `drift` and `scale` lines have said.
+type Description {
+  healthy: Filler? = none,
+  drifts: List<DescribedDrift> = [],
+  scale: Width? = none,
+}
+
 // What the lines so far have said.
 type Draft {
   band_names: List<Text> = [],
   tops: List<Top> = [],
   healthy: Column = Column { filler: "healthy" },
   drifting: Column = Column { filler: "drifting" },
+  first_typed_band: Int? = none,  // The line of the first band with chances.
+  first_bare_band: Int? = none,   // The line of the first band without them.
+  description: Description = Description {},
   rules: List<Rule> = [],
   sets: List<RuleSet> = [],
   limit: Limit? = none,
@@ -90,8 +104,8 @@ spec fn are_usable(sets: [RuleSet], band_count: Int) -> Bool {
 
 spec fn Draft.is_consistent(self) -> Bool {
   @band_names.size == @tops.size
-    and @healthy.cells.size == @tops.size
-    and @drifting.cells.size == @tops.size
+    and (@first_bare_band is not none or @healthy.cells.size == @tops.size)
+    and @drifting.cells.size == @healthy.cells.size
     and is_rising(@tops)
     and are_defined(@rules, @tops.size)
     and are_usable(@sets, @tops.size)
@@ -117,6 +131,15 @@ spec fn is_band_form(words: [Str]) -> Bool {
   words is ["below", _, "healthy", _, "drifting", _]
     | ["up", "to", _, "healthy", _, "drifting", _]
     | ["heavier", "healthy", _, "drifting", _]
+    | ["below", _]
+    | ["up", "to", _]
+    | ["heavier"]
+}
+
+spec fn is_filler_form(words: [Str]) -> Bool { words is ["mean", _, "spread", _] }
+
+spec fn is_drift_form(words: [Str]) -> Bool {
+  words is ["mean", _, "spread", _] | ["mean", _, "spread", _, "share", _]
 }
 
 spec fn is_rule_form(words: [Str]) -> Bool {
@@ -127,8 +150,10 @@ spec fn is_rule_form(words: [Str]) -> Bool {
 // word for each name or number, except in the list that ends a rule or a set.
 spec fn is_well_formed(line: Str) -> Bool {
   head = line.cut(':').0.words().list()
-  body = line.cut(':').1 else return line.is_empty() or head is ["limit", _]
+  body = line.cut(':').1 else return line.is_empty() or head is ["limit", _] | ["scale", _]
   match head {
+    ["healthy"] => is_filler_form(body.words().list())
+    ["drift", _] => is_drift_form(body.words().list())
     ["band", _] => is_band_form(body.words().list())
     ["rule", _] => is_rule_form(body.words().list())
     ["set", _] => body.words().list() is [_, ..]
@@ -153,14 +178,16 @@ pub fn parse(text: Str) -> Plan {
       fail Mistake { line: index + 1, message: run_together_message }
     }
 
-    draft.add_line(without_comment(line)) catch e { fail Mistake { ..e, line: index + 1 } }
+    draft.add_line(without_comment(line), index + 1) catch e {
+      fail Mistake { ..e, line: index + 1 }
+    }
   }
 
   draft.finish()
 }
 
-// A line is `limit NUMBER`, or else `KIND NAME: WORDS`.
-fn Draft.add_line(edit self, line: Str) {
+// A line is `KIND NUMBER`, `healthy: WORDS` or `KIND NAME: WORDS`.
+fn Draft.add_line(edit self, line: Str, line_number: Int) {
   claim if succeeds and (old self).is_consistent() { @is_consistent() }
   claim if succeeds { is_well_formed(line) }
 
@@ -168,36 +195,61 @@ fn Draft.add_line(edit self, line: Str) {
   (head, body) = line.cut(':')
   words = (body else "").words().list()
   match head.words().list() {
-    ["band", name] if body is not none => @add_band(name, words)
+    ["band", name] if body is not none => @add_band(name, words, line_number)
     ["rule", name] if body is not none => @add_rule(name, words)
     ["set", name] if body is not none => @add_set(name, words)
     ["limit", number] if body is none => @set_limit(number)
-    else => fail mistake("expected `band NAME: …`, `rule NAME: …`, `set NAME: …` or `limit NUMBER`")
+    ["healthy"] if body is not none => @description.set_healthy(words)
+    ["drift", name] if body is not none => @description.add_drift(name, words)
+    ["scale", step] if body is none => @description.set_scale(step)
+    else => fail mistake(
+      "expected `band NAME: …`, `rule NAME: …`, `set NAME: …`, `limit NUMBER`, `healthy: …`, "
+        + "`drift NAME: …` or `scale STEP`"
+    )
+  }
+
+  if @first_typed_band is some(typed) and not @description.is_empty() {
+    fail mistake(
+      "typed chances, as on line {typed}, can't be mixed with `healthy`, `drift` or `scale` lines"
+    )
   }
 }
 
-fn Draft.add_band(edit self, name: Str, words: [Str]) {
+fn Draft.add_band(edit self, name: Str, words: [Str], line_number: Int) {
   claim if succeeds and (old self).is_consistent() { @is_consistent() }
   claim if succeeds { is_band_form(words) }
 
   check_new_name("band", name, @band_names)
   (top, chances) = match words {
-    ["below", edge, ..] => (Top.below(parse_edge(edge)), words[2..])
-    ["up", "to", edge, ..] => (Top.up_to(parse_edge(edge)), words[3..])
+    ["below", edge, ..] => (Top.below(parse_weight(edge)), words[2..])
+    ["up", "to", edge, ..] => (Top.up_to(parse_weight(edge)), words[3..])
     ["heavier", ..] => (Top.open, words[1..])
     else => fail mistake("a band begins with `below WEIGHT`, `up to WEIGHT` or `heavier`")
   }
 
-  ["healthy", healthy, "drifting", drifting] =
-    chances else fail mistake("a band ends with `healthy CHANCE drifting CHANCE`")
   if @tops.last() is some(previous) and not previous.is_under(top) {
     fail mistake("band {name} has to be heavier than the band before it")
   }
 
-  @healthy.add(parse_cell(healthy))
-  @drifting.add(parse_cell(drifting))
+  match chances {
+    ["healthy", healthy, "drifting", drifting] => {
+      @healthy.add(parse_cell(healthy))
+      @drifting.add(parse_cell(drifting))
+      @first_typed_band = @first_typed_band else line_number
+    }
+    [] if @first_typed_band is none => @first_bare_band = @first_bare_band else line_number
+    else => fail mistake(@band_ending_message())
+  }
+
   @band_names.push(name)
   @tops.push(top)
+}
+
+fn Draft.band_ending_message(self) -> Text {
+  "a band ends with `healthy CHANCE drifting CHANCE`, " + match @first_typed_band {
+    some(typed) => "as on line {typed}"
+    none => "unless the plan has `healthy` and `drift` lines"
+  }
 }
 
 fn Draft.add_rule(edit self, name: Str, words: [Str]) {
@@ -247,12 +299,67 @@ fn Draft.finish(self) -> Plan {
     fail mistake("the last band has to be `heavier`, so that every weight has a band")
   }
 
-  healthy = @healthy.chances()
-  drift = Drift { name: none, share: Nat.from_u64(1), chances: @drifting.chances() }
+  (healthy, drifts) = if @description.is_empty() {
+    @typed_fillers()
+  } else {
+    @description.fillers(@tops)
+  }
+
   if @sets.is_empty() { fail mistake("there's no `set` of rules") }
   limit = @limit else fail mistake("there's no false alarm `limit`")
   bands = List.filled_by(@tops.size, at => Band { name: @band_names[at], top: @tops[at] })
-  Plan { bands, healthy, drifts: [drift], sets: @sets, limit }
+  Plan { bands, healthy, drifts, sets: @sets, limit }
+}
+
+// Returns the healthy filler's chances, and the one drift.
+fn Draft.typed_fillers(self) -> (List<Chance>, List<Drift>) {
+  if @first_bare_band is some(line) { fail Mistake { line, message: @band_ending_message() } }
+  healthy = @healthy.chances()
+  (healthy, [Drift { name: none, share: Nat.from_u64(1), chances: @drifting.chances() }])
+}
+
+fn Description.is_empty(self) -> Bool { @healthy is none and @drifts.is_empty() and @scale is none }
+
+fn Description.set_healthy(edit self, words: [Str]) {
+  claim if succeeds { is_filler_form(words) }
+
+  if @healthy is not none { fail mistake("there's already a `healthy` line") }
+  ["mean", mean, "spread", spread] =
+    words else fail mistake("a healthy filler is `mean WEIGHT spread WEIGHT`")
+  @healthy = parse_filler(mean, spread)
+}
+
+fn Description.add_drift(edit self, name: Str, words: [Str]) {
+  claim if succeeds { is_drift_form(words) }
+
+  check_new_name("drift", name, @drifts.map(drift => drift.name))
+  if name.lower_ascii() is "healthy" | "overall" { fail mistake("a drift can't be named {name}") }
+  (filler, share) = match words {
+    ["mean", mean, "spread", spread] => (parse_filler(mean, spread), Share(Nat.from_u64(1)))
+    ["mean", mean, "spread", spread, "share", count] =>
+      (parse_filler(mean, spread), parse_share(count))
+    else => fail mistake("a drift is `mean WEIGHT spread WEIGHT`, and may end with `share NUMBER`")
+  }
+
+  @drifts.push(DescribedDrift { name, share, filler })
+}
+
+fn Description.set_scale(edit self, step: Str) {
+  if @scale is not none { fail mistake("there's already a scale") }
+  @scale = parse_width("scale", step)
+}
+
+// Returns the healthy filler's chances, and the drifts.
+fn Description.fillers(self, tops: [Top]) -> (List<Chance>, List<Drift>) {
+  proved require tops.last() is some(:open)
+
+  healthy = @healthy else fail mistake("there's no `healthy` line")
+  if @drifts.is_empty() { fail mistake("there's no `drift` line") }
+  drifts = @drifts.map(drift => {
+    Drift { name: drift.name, share: drift.share, chances: drift.filler.chances(tops, @scale) }
+  })
+
+  (healthy.chances(tops, @scale), drifts)
 }
 
 fn Column.add(edit self, cell: Cell) {
@@ -335,8 +442,24 @@ fn look_up(kind: Str, names: [Str], known: [Text]) -> List<Int> {
   positions
 }
 
-fn parse_edge(word: Str) -> Weight {
+fn parse_weight(word: Str) -> Weight {
   Weight.read(word) else fail mistake("{word} isn't a weight with at most 9 decimal places")
+}
+
+fn parse_width(kind: Str, word: Str) -> Width {
+  Width.of(parse_weight(word)) else fail mistake("a {kind} has to be above 0, and {word} isn't")
+}
+
+fn parse_filler(mean: Str, spread: Str) -> Filler {
+  Filler { mean: parse_weight(mean), spread: parse_width("spread", spread) }
+}
+
+fn parse_share(word: Str) -> Share {
+  if Integer.parse_decimal(word, system.no_limit) is some(share) and share.sign() > 0 {
+    return share.magnitude
+  }
+
+  fail mistake("{word} isn't a share, which is a whole number from 1 up")
 }
 
 fn parse_count(word: Str) -> Int {

@@ -195,17 +195,18 @@ test "compare names the first set that's too wide, and replay still takes it" wi
   })
 }
 
+const typed_limits = """
+  band low: below 396 healthy 2.3% drifting 16%
+  band fine: up to 404 healthy rest drifting rest
+  band high: heavier healthy 0.023 drifting 0
+  rule out: 1 of 1 in low high
+  set limits: out
+  limit 20
+  """
+
 test "chances prints typed chances as plain decimals, and works out `rest`" with scenarios {
   with_tool(() => {
-    typed = """
-      band low: below 396 healthy 2.3% drifting 16%
-      band fine: up to 404 healthy rest drifting rest
-      band high: heavier healthy 0.023 drifting 0
-      rule out: 1 of 1 in low high
-      set limits: out
-      limit 20
-      """
-    write_file("plan", typed)
+    write_file("plan", typed_limits)
     stdout = """
       Band  Healthy  Drifting
       low   0.023    0.16
@@ -215,7 +216,7 @@ test "chances prints typed chances as plain decimals, and works out `rest`" with
       """
     expect run_command("chances plan") == CommandResult { stdout }
 
-    write_file("plan", typed.replace("2.3%", "1e-18").replace("16%", "100%"))
+    write_file("plan", typed_limits.replace("2.3%", "1e-18").replace("16%", "100%"))
     expect run_command("chances plan").stdout.lines()[1] == "low   0.000000000000000001  1"
   })
 }
@@ -523,5 +524,179 @@ test "a missing file, an unknown set and a bad plan are each explained" with sce
     expect run_command("replay plan both -") == refused("plan, line 5: 3 of 2 can never happen")
     write_file("plan", small_plan.replace("limit 10", ""))
     expect run_command("replay plan both -") == refused("plan: there's no false alarm `limit`")
+  })
+}
+
+const two_drifts = """
+  healthy: mean 400 spread 2
+  drift light: mean 398 spread 2
+  drift jam: mean 396 spread 2 share 3
+  band low3: below 394
+  band low2: below 396
+  band low1: below 398
+  band low0: below 400
+  band high0: up to 402
+  band high1: up to 404
+  band high2: up to 406
+  band high3: heavier
+  rule one_out: 1 of 1 in low3 high3
+  rule two_low: 2 of 3 in low3 low2
+  rule two_high: 2 of 3 in high2 high3
+  rule nine_low: 9 in a row in low3 low2 low1 low0
+  rule nine_high: 9 in a row in high0 high1 high2 high3
+  set limits_only: one_out
+  set two_of_three: one_out two_low two_high
+  set long_runs: one_out nine_low nine_high
+  limit 200
+  """
+
+test "compare has a column for each drift, and recommends by Overall" with scenarios {
+  with_tool(() => {
+    write_file("plan", two_drifts)
+    stdout = """
+      Average readings until a stop. A healthy filler has to average at least 200.
+
+      Set           Histories  Merged  Healthy  light   jam  Overall  Limit
+      limits_only           1       1   370.40  43.89  6.30    15.70  met
+      two_of_three          7       7   225.44  20.01  3.65     7.74  met
+      long_runs            17      17   216.70  17.05  5.14     8.12  met
+
+      Recommended: two_of_three
+      It catches the drift in 7.74 readings on average.
+
+      """
+    expect run_command("compare plan") == CommandResult { stdout }
+  })
+}
+
+test "a scale changes the averages, and one drift has no Overall" with scenarios {
+  with_tool(() => {
+    write_file("plan", two_drifts.replace("drift jam: mean 396 spread 2 share 3", "scale 1"))
+    stdout = """
+      Average readings until a stop. A healthy filler has to average at least 200.
+
+      Set           Histories  Merged  Healthy  light  Limit
+      limits_only           1       1   866.51  81.73  met
+      two_of_three          7       7   594.89  38.05  met
+      long_runs            17      17   189.02  28.87  missed
+
+      Recommended: two_of_three
+      It catches the drift in 38.05 readings on average.
+
+      """
+    expect run_command("compare plan") == CommandResult { stdout }
+  })
+}
+
+test "no set is recommended if each that meets the limit misses a drift" with scenarios {
+  with_tool(() => {
+    text = """
+      healthy: mean 400 spread 2
+      drift light: mean 396 spread 2
+      drift stuck_open: mean 420 spread 2
+      band low: below 396
+      band fine: up to 404
+      band high: heavier
+      rule under: 1 of 1 in low
+      rule over: 1 of 1 in high
+      set lows: under
+      set both: under over
+      limit 30
+      """
+    write_file("plan", text)
+    stdout = """
+      Average readings until a stop. A healthy filler has to average at least 30.
+
+      Set   Histories  Merged  Healthy  light  stuck_open  Overall  Limit
+      lows          1       1    43.96   2.00       never    never  met
+      both          1       1    21.98   2.00        1.00     1.50  missed
+
+      No set is recommended: none that meets the false alarm limit catches every drift.
+
+      Exact averages:
+      lows healthy 250000000000/5687532987
+      lows light 2
+      lows stuck_open never
+      lows overall never
+      both healthy 125000000000/5687532987
+      both light 500000000000/250015835621
+      both stuck_open 1
+      both overall 750015835621/500031671242
+
+      """
+    expect run_command("compare plan --exact") == CommandResult { exit_code: 1, stdout }
+  })
+}
+
+const whole_grams = """
+  healthy: mean 400 spread 2
+  drift light: mean 397.5 spread 2
+  drift erratic: mean 400 spread 3.2
+  scale 1
+  band low: below 396
+  band edge: up to 396
+  band gap: below 396.8
+  band fine: up to 404
+  band high: heavier
+  rule out: 1 of 1 in low high
+  set limits: out
+  limit 20
+  """
+
+test "chances has a column for each drift, and allows for the scale" with scenarios {
+  with_tool(() => {
+    write_file("plan", whole_grams)
+    stdout = """
+      Band  Healthy         light           erratic
+      low   0.012224472655  0.158655253931  0.079824950821
+      edge  0.027834684209  0.149882284795  0.057207368484
+      gap   0               0               0
+      fine  0.947716370481  0.691229832195  0.783142729874
+      high  0.012224472655  0.000232629079  0.079824950821
+
+      """
+    expect run_command("chances plan") == CommandResult { stdout }
+  })
+}
+
+test "a replay doesn't round the log's weights to the scale" with scenarios {
+  with_tool(() => {
+    write_file("plan", whole_grams)
+    stdout = """
+      Stop at reading 2 (line 2 of the log).
+        out fired (1 of 1):
+          reading 2 weighs 395.9 (low)
+
+      """
+    expect run_command("replay plan limits -", input: "400\n395.9\n390\n")
+      == CommandResult { exit_code: 1, stdout }
+  })
+}
+
+test "a mixed plan and a spread of 0 are each refused at their line" with scenarios {
+  with_tool(() => {
+    write_file("plan", "{typed_limits}\ndrift light: mean 398 spread 2\n")
+    expect run_command("compare plan") == refused(
+      "plan, line 7: typed chances, as on line 1, can't be mixed with `healthy`, `drift` or "
+        + "`scale` lines"
+    )
+    write_file("plan", whole_grams.replace("spread 3.2", "spread 0"))
+    expect run_command("chances plan")
+      == refused("plan, line 3: a spread has to be above 0, and 0 isn't")
+  })
+}
+
+test "a large set is warned of once, however many drifts there are" with scenarios {
+  with_tool(() => {
+    large = """
+      rule any_14: 14 in a row in low edge gap fine high
+      rule half_low: 15 of 30 in low
+      set wide: any_14 half_low
+      """
+    write_file("plan", "{whole_grams}\n{large}")
+    outcome = run_command("compare plan")
+    expect outcome.stdout.contains("16,383      14    14.00  14.00    14.00    14.00  missed\n")
+    expect outcome.stderr
+      == "filler: set wide has 10,000 histories or more, so it may need much time and memory\n"
   })
 }

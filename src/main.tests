@@ -700,3 +700,46 @@ test "a large set is warned of once, however many drifts there are" with scenari
       == "filler: set wide has 10,000 histories or more, so it may need much time and memory\n"
   })
 }
+
+type MeanTenths = Int where 3800 <= it <= 4200
+type SpreadTenths = Int where 1 <= it <= 60
+
+data DrawnFiller { mean: MeanTenths, spread: SpreadTenths }
+
+fn DrawnFiller.written(self) -> Text { "mean {@mean}e-1 spread {@spread}e-1" }
+
+// Returns each set's exact average for this filler, from what `compare --exact` printed.
+fn exact_averages(stdout: Str, filler: Str) -> List<Text> {
+  stdout.lines().filter_map(line => {
+    [_, label, average] = line.words().list() else return none
+    if label == filler { "{average}" } else { none }
+  })
+}
+
+test "the averages are those from typing in what chances prints" (
+  fillers: [DrawnFiller; 3],
+  scale: SpreadTenths?,
+) with scenarios {
+  lines = two_drifts.lines()
+  var text = "healthy: {fillers[0].written()}\n"
+  for at in 1..3 { text.add("drift d{at}: {fillers[at].written()}\n") }
+  if scale is some(step) { text.add("scale {step}e-1\n") }
+  with_tool(() => {
+    write_file("plan", text + lines[3..].join("\n"))
+    chances = run_command("chances plan").stdout
+    described = run_command("compare plan --exact").stdout
+    expect exact_averages(described, "healthy").size == 3
+    for drift in 1..3 {
+      var typed = ""
+      for at, row in chances.lines()[1..] {
+        cells = row.words().list()
+        typed.add("{lines[3 + at]} healthy {cells[1]} drifting {cells[1 + drift]}\n")
+      }
+
+      write_file("plan", typed + lines[11..].join("\n"))
+      by_hand = run_command("compare plan --exact").stdout
+      expect exact_averages(by_hand, "healthy") == exact_averages(described, "healthy")
+      expect exact_averages(by_hand, "drifting") == exact_averages(described, "d{drift}")
+    }
+  })
+}

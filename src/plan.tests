@@ -115,7 +115,8 @@ test "a word that's out of place, or one too many, isn't guessed at" {
   expect mistake_with("limit 20.5", "limit 1 000").starts_with("9: expected `band NAME: …`")
 }
 
-// README.md's forms of a line. `…` is one or more words of the kind before it.
+// README.md's forms of a line, in a plan with typed chances. `…` is one or more words of the kind
+// before it.
 const forms: List<Text> = [
   "band NAME : below NUMBER healthy CHANCE drifting CHANCE",
   "band NAME : up to NUMBER healthy CHANCE drifting CHANCE",
@@ -126,7 +127,18 @@ const forms: List<Text> = [
   "limit NUMBER",
 ]
 
-// Returns true if one of the sample's words, or of `stray_words`, can stand in this place of a
+// The forms that only a plan with no typed chances has.
+const described_forms: List<Text> = [
+  "healthy : mean NUMBER spread NUMBER",
+  "drift NAME : mean NUMBER spread NUMBER",
+  "drift NAME : mean NUMBER spread NUMBER share COUNT",
+  "scale NUMBER",
+  "band NAME : below NUMBER",
+  "band NAME : up to NUMBER",
+  "band NAME : heavier",
+]
+
+// Returns true if one of the samples' words, or of `stray_words`, can stand in this place of a
 // form.
 fn fits(word: Str, place: Str) -> Bool {
   match place {
@@ -185,26 +197,35 @@ fn slips_of(words: [Text], vocabulary: [Text]) -> List<List<Text>> {
   slips
 }
 
-test "a line with a wrong, missing, extra or misplaced word is refused, unless it's still a line" {
-  at = each(1, 2, 3, 5, 6, 7, 8)
-  line = sample.lines()[at]
+fn check_slips(text: Str, at: Size, allowed: [Text]) {
+  line = text.lines()[at]
   vocabulary =
-    Set.of(sample.lines().flat_map(other => words_on(other)) + words_on(stray_words)).keys()
+    Set.of(text.lines().flat_map(other => words_on(other)) + words_on(stray_words)).keys()
   written = words_on(line)
-  expect forms.any(form => has_form(written, form))
+  expect allowed.any(form => has_form(written, form))
   for slip in slips_of(written, vocabulary) {
-    if forms.any(form => has_form(slip, form)) { continue }
-    expect mistake_with(line, slip.join(" ")).starts_with("{at + 1}: ")
+    if allowed.any(form => has_form(slip, form)) { continue }
+    expect mistake_in(text.replace(line, slip.join(" "))).starts_with("{at + 1}: ")
   }
 }
 
+test "a line with a wrong, missing, extra or misplaced word is refused, unless it's still a line" {
+  check_slips(sample, each(1, 2, 3, 5, 6, 7, 8), forms)
+}
+
+test "so is such a line where the fillers are described" {
+  check_slips(described, each(0..7), described_forms + forms[3..])
+}
+
 test "a damaged plan is read or refused, with no panic" (position: u16, new_byte: u8?) {
-  var bytes = copy sample.bytes
+  var bytes = copy each(sample, described).bytes
   at = Int(position) % bytes.size
   if new_byte is some(byte) { bytes[at] = byte } else { bytes.truncate(at) }
   plan = parse(bytes.utf8_lossy()) catch _ { return }
   expect plan.healthy.sum(chance => chance.units) == 1_000_000_000_000_000_000
-  expect plan.drifts[0].chances.sum(chance => chance.units) == 1_000_000_000_000_000_000
+  for drift in plan.drifts {
+    expect drift.chances.sum(chance => chance.units) == 1_000_000_000_000_000_000
+  }
 }
 
 type PercentUnits = Int where 0 <= it <= 1_000_000_000_000_000_000

@@ -353,6 +353,19 @@ fn Description.set_scale(edit self, step: Str) {
 fn Description.fillers(self, tops: [Top]) -> (List<Chance>, List<Drift>) {
   proved require tops.last() is some(:open)
 
+  // Each filler's chances come from its own mean and spread, and from the one scale.
+  claim if succeeds {
+    @healthy is some(filler) and result.0 == filler.chances(tops, @scale)
+  }
+
+  claim if succeeds {
+    result.1.size == @drifts.size and every at, drift in @drifts {
+      result.1[at].name == drift.name
+        and result.1[at].share == drift.share
+        and result.1[at].chances == drift.filler.chances(tops, @scale)
+    }
+  }
+
   healthy = @healthy else fail mistake("there's no `healthy` line")
   if @drifts.is_empty() { fail mistake("there's no `drift` line") }
   drifts = @drifts.map(drift => {

@@ -1,5 +1,5 @@
 import big { Nat }
-import ./bands { Chance }
+import ./bands { Proportion }
 import ./comparison { compare }
 import ./plan { Plan, parse }
 
@@ -70,4 +70,10 @@ test "a lone drift keeps its name as it's written, and has no Overall" {
   expect comparison_text(lone).contains("\nSet    Histories  Merged  Healthy  drifting  Limit\n")
   expect verdict(lone).ends_with("those that meet the false alarm limit never catch the drift.")
   expect not exact_text(lone).contains("overall")
+}
+
+test "a chance is printed in full, with no trailing zeros" (chance: Chance) {
+  text = chance_text(chance)
+  expect Proportion.read(text) == chance
+  expect text is "0" | "1" or (text.starts_with("0.") and not text.ends_with("0"))
 }

@@ -27,6 +27,28 @@ Recommended: two_of_three
 It catches the drift in 20.01 readings on average.
 END
 
+expect_exit 0 "$PROGRAM" compare "$examples/beans.plan"
+diff - out <<'END'
+Average readings until a stop. A healthy filler has to average at least 100.
+
+Set           Histories  Merged  Healthy  light   jam  Overall  Limit
+limits_only           1       1   167.80  24.91  4.41     9.54  met
+two_of_three          3       3    44.14   5.80  2.24     3.13  missed
+three_in_row          3       3   144.26  13.94  3.17     5.86  met
+
+Recommended: three_in_row
+It catches the drift in 5.86 readings on average.
+END
+
+expect_exit 0 "$PROGRAM" chances "$examples/beans.plan"
+diff - out <<'END'
+Band  Healthy         light           jam
+tiny  0.002979763235  0.040059156864  0.226627352377
+low   0.102670010432  0.361234517453  0.546745295246
+fine  0.891370463098  0.598617908398  0.226626335294
+high  0.002979763235  0.000088417285  0.000001017083
+END
+
 expect_exit 1 "$PROGRAM" replay "$examples/peas.plan" two_of_three "$examples/monday.log"
 diff - out <<'END'
 Stop at reading 9 (line 10 of the log).

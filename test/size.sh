@@ -1,5 +1,6 @@
 #!/bin/sh
-# Runs the built program, $PROGRAM, on large chains and a log of a million cans.
+# Runs the built program, $PROGRAM, on large chains, a plan of many bands and drifts, and
+# a log of a million cans.
 set -eu
 peas=$(dirname "$0")/../examples/peas.plan
 
@@ -13,6 +14,25 @@ END
 # These two averages were worked out separately, by adding up each reading's chance of no stop yet.
 "$PROGRAM" compare wide.plan > out
 grep -q '^wide  *4,759  *4,759  *294.28  *18.63  met$' out
+
+# The rules are the same on both sides, so a drift of 2 g either way has that average too.
+sed '/^band/s/ healthy.*//' wide.plan > described.plan
+cat >> described.plan <<'END'
+healthy: mean 400 spread 2
+drift light: mean 398 spread 2
+drift heavy: mean 402 spread 2 share 3
+END
+"$PROGRAM" compare described.plan > out
+grep -q '^wide  *4,759  *4,759  *294.28  *18.63  *18.63  *18.63  met$' out
+
+awk 'BEGIN {
+  print "healthy: mean 500 spread 100"
+  for (n = 0; n < 20; n++) print "drift d" n ": mean " 400 + n " spread 100"
+  for (n = 0; n < 1000; n++) print "band b" n ": below " n
+  print "band top: heavier\nrule over: 1 of 1 in top\nset only: over\nlimit 1"
+}' > many.plan
+"$PROGRAM" chances many.plan > out
+grep -q '^top  *0.000000301896  0.000000001049 ' out
 
 # Solving the set `slow` takes minutes, and the refusal mustn't wait for that.
 cat >> wide.plan <<'END'

@@ -29,8 +29,58 @@ The chain grows quickly with a rule's window. The example takes a hundredth of a
 on both sides (4,759 states) takes seconds, and `16 of 20` on both sides (31,007) takes about six
 minutes. So does `2 of 50000`, which has exactly 50,000 histories. A warning is printed for a set
 with 10,000 histories or more. If any set has more than 50,000, as `20 of 40` does, the plan is
-refused before any set is solved, though `replay` still takes it. No set's averages are printed
-until they're all done.
+refused before any set is solved, though `replay` and `chances` still take it. No set's averages are
+printed until they're all done.
+
+## Describing fillers by mean and spread
+
+A plan may describe its fillers in place of typing their chances, and can then have several drifts.
+examples/beans.plan begins like this:
+
+    healthy:      mean 400  spread 2
+    drift light:  mean 398  spread 2
+    drift jam:    mean 396  spread 2  share 3  # This happens three times as often.
+    scale 1
+
+    band tiny:  below 395
+    band low:   below 398
+    band fine:  up to 405
+    band high:  heavier
+
+- **The fillers.** There's one `healthy` line and at least one drift, and the bands have no chances.
+  These lines and `scale` may come anywhere. Weights are normal, and the spread is their standard
+  deviation. Drifts have different names, and none is `healthy` or `overall`, in any capitals.
+- **A share** says how often a drift happens, relative to the others. It's a whole number, and is 1
+  if it's left out.
+- **The scale** is optional, and rounds each can's weight to the nearest multiple of its step. So
+  `below 395` here takes cans lighter than 394.5, and `up to 405` those lighter than 405.5. A replay
+  still uses a log's weights as they're written.
+
+`chances` prints each band's chances, for either kind of plan, and solves nothing. The chance of
+being in a band or a lighter one is correctly rounded to 12 places, and a band's own is the
+difference between its edges'. Typing them into a plan gives just the same averages.
+
+    $ ./filler chances examples/beans.plan
+    Band  Healthy         light           jam
+    tiny  0.002979763235  0.040059156864  0.226627352377
+    low   0.102670010432  0.361234517453  0.546745295246
+    fine  0.891370463098  0.598617908398  0.226626335294
+    high  0.002979763235  0.000088417285  0.000001017083
+
+    $ ./filler compare examples/beans.plan
+    Average readings until a stop. A healthy filler has to average at least 100.
+
+    Set           Histories  Merged  Healthy  light   jam  Overall  Limit
+    limits_only           1       1   167.80  24.91  4.41     9.54  met
+    two_of_three          3       3    44.14   5.80  2.24     3.13  missed
+    three_in_row          3       3   144.26  13.94  3.17     5.86  met
+
+    Recommended: three_in_row
+    It catches the drift in 5.86 readings on average.
+
+With two or more drifts, Overall is the mean of their exact averages, weighted by their shares, or
+`never` if any of them is. The recommended set has the lowest Overall of those that meet the limit.
+Each drift is solved separately, on as many cores as there are, so more drifts take longer.
 
 ## Replaying a log
 
@@ -49,8 +99,8 @@ Blank lines and comments are skipped. A line that begins with `#` is a comment o
 tab or the line's end comes next, so a spreadsheet's `#N/A` is refused. After a weight, any `#`
 begins a comment. A log that ends without a single weight is refused.
 
-The exit code is 0 for a recommendation or a log with no stop, 1 for no recommendation or a stop,
-2 for bad input, and 3 if the output couldn't be written.
+The exit code is 0 for a recommendation, a table of chances or a log with no stop, 1 for no
+recommendation or a stop, 2 for bad input, and 3 if the output couldn't be written.
 
 ## Writing a plan
 
@@ -68,7 +118,8 @@ The exit code is 0 for a recommendation or a log with no stop, 1 for no recommen
 
 - **Bands** go from lightest to heaviest, and each begins where the one before it ends. `below`
   leaves out the weight that it names, and `up to` includes it. The last band is `heavier`.
-- **Each filler's chances** have to add up to exactly 1. One of them may be `rest`.
+- **Each filler's chances** have to add up to exactly 1. One of them may be `rest`. A plan with typed
+  chances can't also have a `healthy`, `drift` or `scale` line.
 - **A rule** fires when at least K of the last N readings are in any of its bands. So `three_off`
   fires on low, high, low. For "on the same side", write a rule for each side.
 - **A set** stops the filler when any of its rules fires.
@@ -80,6 +131,11 @@ CR alone, is refused.
 
 ## Limits
 
+- Real weights may not be normal, and a false alarm depends mostly on the tails. If you've measured
+  the bands' chances, type those in.
+- A very far tail rounds to 0, which can give `never`. That begins about 7.13 spreads from the mean,
+  and a healthy filler's `never` meets any limit. Just short of there, a chance has only a digit or
+  two, so an average in the hundreds of billions is rough.
 - A drift that begins in mid-run can reverse the order of two close sets, since the averages start
   from no history. With the example's bands, `4 of 5 in low3 low2 low1` beats `10 of 11` below 400
   from no history (15.49 readings to 16.57), and loses in mid-run (14.90 to 14.67).
@@ -100,10 +156,15 @@ Proved, for any rules, chances and readings:
   average is rounded to the nearest hundredth for printing, with a half rounded up.
 - **The chain** that's solved stops on exactly the first reading that completes a pattern, both
   before and after its histories are merged.
+- **Overall** is exactly the mean of the drifts' averages, weighted by their shares. It's `never`
+  just when one of them is.
 - **The recommendation.** `compare` reports on every set of the plan that it read, in order, each
-  with its own averages. The set that the report names meets the plan's limit and does catch the
-  drift, and no set that meets the limit catches it faster. There's a recommendation whenever any
-  set qualifies.
+  with its own average for each filler. The set that the report names meets the plan's limit and
+  catches every drift, and no set that meets the limit has a lower Overall. There's a recommendation
+  whenever any set qualifies.
+- **A described filler's chances** come from its own mean and spread, and add up to the rounded
+  chance at each edge. Each edge is moved to just the weight that parts the cans whose readings, on
+  your scale, fall on its two sides. The normal distribution's value there is only tested.
 - **No set is solved** until every set of the plan is known to have at most 50,000 histories.
 - **A replay's readings** are the weights on the log's lines, in order, with their signs and all
   their digits. None is skipped, and a line that isn't a weight, a comment or blank is never passed
@@ -114,18 +175,24 @@ Proved, for any rules, chances and readings:
   report gives that reading's number. The rules that it finds to have fired are just those that did.
 - **A plan that's accepted** has chances that add up to exactly 1 for each filler, bands that rise
   and cover every weight, and at least one set, whose rules count only those bands. Each of its
-  lines has one of the forms under "Writing a plan", with every fixed word in its place and just one
-  word for each number, chance or new name.
+  lines has one of the forms shown above, with every fixed word in its place and just one word for
+  each number, chance or new name.
 - **A comment** never hides a weight or a line of a plan that follows it after a lone CR.
 
 Checked on every run, with a panic and no answer if the check fails:
 - Each digit of a solution satisfies the chain's equations. Finding the digits isn't proved.
 - The digits give a positive fraction that's within the size that the average is proved to have.
+- The factor that puts Overall in its lowest terms leaves no remainder.
+- No band's chance, as worked out from a mean and a spread, is negative.
 
 Only tested:
 - That those checks pass, and that a fraction is in its lowest terms. The averages equal two plain
   models' on generated plans, of up to four rules, five bands, windows of seven and chances with 18
   places. They also match those that Champ and Woodall published for the Western Electric rules.
+- That the normal distribution is correctly rounded. It matches published tails, floats on generated
+  inputs, and twelve chances that are within 1e-35 of a half in their last place.
+- That `chances` prints each chance in full and in its place, so that typing them in gives the same
+  averages.
 - That merging leaves no two equivalent states, and how a tie between sets is broken.
 - That histories are counted rightly, that only a set with more than 50,000 is refused, that the
   first such set is named, and that counting them takes little memory.

@@ -15,8 +15,8 @@
 3. The averages describe the rules that I wrote: whatever the readings, the chain stops when the
    rules do, before and after its histories are merged.
 4. The averages are exact. They're rounded only to be printed, and never to be compared.
-5. The recommended set meets my false alarm limit and catches every drift, and no set in my plan that
-   meets the limit has a lower Overall. With one drift, Overall is that drift's average.
+5. The recommended set meets my false alarm limit and catches every drift, and no set in my plan
+   that meets the limit has a lower Overall. With one drift, Overall is that drift's average.
 6. A plan with a mistake in it, such as chances that don't add up to 1, is refused and not guessed at.
 7. "No stop" means that at least one can was weighed, and that only blank lines and comments were
    passed over.

@@ -118,8 +118,8 @@ recommendation or a stop, 2 for bad input, and 3 if the output couldn't be writt
 
 - **Bands** go from lightest to heaviest, and each begins where the one before it ends. `below`
   leaves out the weight that it names, and `up to` includes it. The last band is `heavier`.
-- **Each filler's chances** have to add up to exactly 1. One of them may be `rest`. A plan with typed
-  chances can't also have a `healthy`, `drift` or `scale` line.
+- **Each filler's chances** have to add up to exactly 1. One of them may be `rest`. A plan with
+  typed chances can't also have a `healthy`, `drift` or `scale` line.
 - **A rule** fires when at least K of the last N readings are in any of its bands. So `three_off`
   fires on low, high, low. For "on the same side", write a rule for each side.
 - **A set** stops the filler when any of its rules fires.
@@ -162,9 +162,9 @@ Proved, for any rules, chances and readings:
   with its own average for each filler. The set that the report names meets the plan's limit and
   catches every drift, and no set that meets the limit has a lower Overall. There's a recommendation
   whenever any set qualifies.
-- **A described filler's chances** come from its own mean and spread, and add up to the rounded
-  chance at each edge. Each edge is moved to just the weight that parts the cans whose readings, on
-  your scale, fall on its two sides. The normal distribution's value there is only tested.
+- **The scale.** The weight at which an edge is cut is just the one that parts the cans whose
+  readings fall on its two sides. The bands' chances add up to the chance that's found for each cut.
+  Finding that chance, from the mean and the spread, is only tested.
 - **No set is solved** until every set of the plan is known to have at most 50,000 histories.
 - **A replay's readings** are the weights on the log's lines, in order, with their signs and all
   their digits. None is skipped, and a line that isn't a weight, a comment or blank is never passed

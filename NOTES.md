@@ -1,11 +1,9 @@
 # Notes
 
 ## Open questions about the spec
-1. May two drifts be named `light` and `Light`? They may for now, as two bands, rules or sets may.
-   "In any capitals" is taken to be only about `healthy` and `overall`.
-2. Is a band with no chances one of the "new lines" that can't be mixed with typed chances? For now
-   those are just `healthy`, `drift` and `scale`. Such a plan is refused either way, and only the
-   line that's named could differ. In a plan with none of the three, it's the band's own line.
+1. Do "the other messages", which print what they did before, include the refusal of an unknown
+   line? They do for now, so its list of forms leaves out `every` and `hours`. A line that begins
+   with `every`, or a limit that ends with `hour`, gets a message of its own.
 
 ## Rules that must always hold
 1. Replaying a weight log stops at exactly the first reading that completes a pattern. Its readings
@@ -24,6 +22,10 @@
 9. Each filler's chances add up to exactly 1, and its averages are just those I'd get by typing in
    what `chances` prints.
 10. A plan with typed chances gives the answers that it gave before fillers had a mean and a spread.
+11. A plan that was accepted before there were `every` lines and limits in hours gives the answers
+    that it gave then.
+12. Adding an `every` line to such a plan changes no average, and doesn't change which set is
+    recommended.
 
 ## Other rules
 - Every rule is "at least K of the last N readings are in these bands". Rules about order, such as
@@ -33,6 +35,12 @@
   behind it (the usual "zero-state" run length).
 - The false alarm limit is the least average number of readings that a healthy filler has to run for
   until a stop. A set whose average is exactly the limit meets it.
+- A limit in hours is exactly hours × 60 ÷ the interval, in readings, and is rounded only to be
+  printed. So 1 hour at 7 minutes is printed as 8.57, and an average of 8.571 misses it.
+- A limit in hours that has no `every`, or is shorter than one interval, is refused at its own line,
+  wherever `every` is. That's checked last, so any other mistake in the plan is named first.
+- The recommendation's minutes come from the exact Overall, and not from the readings as they're
+  printed. So 14/3 readings at 10 minutes are 4.67 readings and 46.67 minutes.
 - If each set that meets the limit has a drift that it never catches, none is recommended.
 - Averages are exact however wide the window, even where that takes minutes.
 - If sets tie on Overall, the one with the longest healthy average is recommended, and then the
@@ -45,6 +53,9 @@
 - A scale's multiples are counted from 0, and not from the mean or from an edge.
 - A drift may be named like another column, such as `Limit` or `drifting`, and is printed as it's
   written.
+- Drifts may be named `light` and `Light`. Capitals are ignored only for `healthy` and `overall`.
+- Only `healthy`, `drift` and `scale` lines clash with typed chances. In a plan with none of them, a
+  band with no chances is refused at its own line.
 - Naming a band twice in a rule, or a rule twice in a set, is refused as a likely slip.
 - The limit of 50,000 histories counts them before they're merged. A plan that's refused for it gets
   just that message, which names the first such set, and no warning about 10,000.

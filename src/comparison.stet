@@ -7,6 +7,7 @@ import ./fraction { Fraction }
 import ./overall { Weighted, is_overall, overall_of }
 import ./plan { Drift, Limit, Plan, Readings, RuleSet, is_valid }
 import ./recommend { Outlook, is_best, meets }
+import ./timing { Interval }
 
 pub data Candidate {
   name: Text,
@@ -21,6 +22,7 @@ pub type Comparison {
   pub readonly candidates: List<Candidate>,
   pub readonly drifts: List<Drift>,
   pub readonly limit: Limit,
+  pub readonly interval: Interval?,
   pub readonly recommended: Size?,
 }
   claim every candidate in @candidates { candidate.histories <= 50_000 }
@@ -49,6 +51,7 @@ pub spec fn is_study_of(candidate: Candidate, set: RuleSet, plan: Plan) -> Bool 
 // Each of the plan's sets is listed, in order, and they're held to the plan's limit.
 pub spec fn is_comparison_of(comparison: Comparison, plan: Plan) -> Bool {
   comparison.limit == plan.limit
+    and comparison.interval == plan.interval
     and comparison.drifts == plan.drifts
     and comparison.candidates.size == plan.sets.size
     and every at, set in plan.sets { is_study_of(comparison.candidates[at], set, plan) }
@@ -86,7 +89,13 @@ pub fn compare(plan: Plan, on_large: fn(Str)) -> Comparison {
 
   outlooks = candidates.map(candidate => candidate.outlook)
   recommended = recommend.recommend(outlooks, as_fraction(plan.limit))
-  Comparison { candidates, drifts: plan.drifts, limit: plan.limit, recommended }
+  Comparison {
+    candidates,
+    drifts: plan.drifts,
+    limit: plan.limit,
+    interval: plan.interval,
+    recommended,
+  }
 }
 
 pub fn Comparison.meets_limit(self, candidate: Candidate) -> Bool {

@@ -17,6 +17,10 @@ pub fn Fraction.is_less_than(self, other: Fraction) -> Bool {
   @numerator.mul(other.denominator).compare(other.numerator.mul(@denominator)) < 0
 }
 
+pub fn Fraction.times(self, factor: u64) -> Fraction {
+  Fraction { numerator: @numerator.mul(Nat.from_u64(factor)), denominator: @denominator }
+}
+
 pub fn Fraction.in_lowest_terms(self) -> Fraction {
   claim result.numerator.value() * @denominator.value()
     == @numerator.value() * result.denominator.value()

@@ -1,5 +1,6 @@
 // These tests run the real main on a simulated machine.
 import server/scenarios { CommandResult, run_command, write_file }
+import ./timing { Interval }
 
 const small_plan = """
   band tiny: below 390  healthy 0.1   drifting 0.25
@@ -741,5 +742,66 @@ test "the averages are those from typing in what chances prints" (
       expect exact_averages(by_hand, "healthy") == exact_averages(described, "healthy")
       expect exact_averages(by_hand, "drifting") == exact_averages(described, "d{drift}")
     }
+  })
+}
+
+// A plan with no limit, whose next line is line 10.
+const three_sets = """
+  band tiny: below 394 healthy 0.2% drifting 25%
+  band low: below 396 healthy 0.8% drifting 25%
+  band fine: heavier healthy rest drifting rest
+  rule one_tiny: 1 of 1 in tiny
+  rule one_low: 1 of 1 in tiny low
+  rule two_low: 2 in a row in tiny low
+  set wide: one_tiny
+  set tight: one_low
+  set pairs: two_low
+  """
+
+test "with `every`, the recommendation gives minutes too" with scenarios {
+  with_tool(() => {
+    write_file("plan", "every 240 minutes\n{three_sets}\nlimit 600\n")
+    stdout = """
+      Average readings until a stop. A healthy filler has to average at least 600.
+
+      Set    Histories  Merged    Healthy  Drifting  Limit
+      wide           1       1     500.00      4.00  missed
+      tight          1       1     100.00      2.00  missed
+      pairs          2       2  10,100.00      6.00  met
+
+      Recommended: pairs
+      It catches the drift in 6.00 readings (1,440.00 minutes) on average.
+
+      """
+    expect run_command("compare plan") == CommandResult { stdout }
+  })
+}
+
+test "an interval that isn't whole is refused at its line" with scenarios {
+  with_tool(() => {
+    write_file("plan", "{three_sets}\nlimit 200\nevery 2.5 minutes\n")
+    expect run_command("chances plan") == refused(
+      "plan, line 11: 2.5 isn't an interval, which is a whole number of minutes from 1 to 1440"
+    )
+  })
+}
+
+fn without_minutes(outcome: CommandResult) -> CommandResult {
+  (before, some(rest)) = outcome.stdout.cut_text(" readings (") else return outcome
+  (_, some(after)) = rest.cut_text(" minutes)") else return outcome
+  CommandResult { ..outcome, stdout: "{before} readings{after}" }
+}
+
+test "adding `every` changes nothing that's printed but the recommendation's minutes" (
+  interval: Interval,
+  limit: u8,
+) with scenarios {
+  text = each(small_plan, two_drifts).replace("limit ", "limit {Int(limit) + 1} # was ")
+  with_tool(() => {
+    write_file("plan", text)
+    write_file("timed", "{text}\nevery {interval} minutes")
+    expect without_minutes(run_command("compare timed --exact"))
+      == run_command("compare plan --exact")
+    expect run_command("chances timed") == run_command("chances plan")
   })
 }

@@ -1,11 +1,12 @@
-// Reads the quality manager's plan: fillers, bands, rules, candidate rule sets and the false alarm
-// limit. README.md describes the format.
+// Reads the quality manager's plan: fillers, bands, rules, candidate rule sets, the false alarm
+// limit and the time between readings. README.md describes the format.
 import big { Integer, Nat }
 import system
 import ./bands { Band, Chance, Proportion, Top, Weight }
 import ./filler { Filler, Width }
 import ./overall { Share }
 import ./rules { Rule }
+import ./timing { Interval }
 
 pub data RuleSet { name: Text, rules: List<Rule> }
 
@@ -24,6 +25,7 @@ pub data Plan {
   drifts: List<Drift>,
   sets: List<RuleSet>,
   limit: Limit,
+  interval: Interval?,
 }
 
 // `line` is none if the mistake is in the plan as a whole.
@@ -62,6 +64,7 @@ type Draft {
   rules: List<Rule> = [],
   sets: List<RuleSet> = [],
   limit: Limit? = none,
+  interval: Interval? = none,
 }
 
 fn mistake(take message: Text) -> Mistake { Mistake { message } }
@@ -150,7 +153,9 @@ spec fn is_rule_form(words: [Str]) -> Bool {
 // word for each name or number, except in the list that ends a rule or a set.
 spec fn is_well_formed(line: Str) -> Bool {
   head = line.cut(':').0.words().list()
-  body = line.cut(':').1 else return line.is_empty() or head is ["limit", _] | ["scale", _]
+  body = line.cut(':').1
+    else return line.is_empty() or head is ["limit", _] | ["every", _, "minutes"] | ["scale", _]
+
   match head {
     ["healthy"] => is_filler_form(body.words().list())
     ["drift", _] => is_drift_form(body.words().list())
@@ -186,7 +191,7 @@ pub fn parse(text: Str) -> Plan {
   draft.finish()
 }
 
-// A line is `KIND NUMBER`, `healthy: WORDS` or `KIND NAME: WORDS`.
+// A line is `KIND NUMBER`, `KIND NUMBER UNIT`, `healthy: WORDS` or `KIND NAME: WORDS`.
 fn Draft.add_line(edit self, line: Str, line_number: Int) {
   claim if succeeds and (old self).is_consistent() { @is_consistent() }
   claim if succeeds { is_well_formed(line) }
@@ -199,6 +204,8 @@ fn Draft.add_line(edit self, line: Str, line_number: Int) {
     ["rule", name] if body is not none => @add_rule(name, words)
     ["set", name] if body is not none => @add_set(name, words)
     ["limit", number] if body is none => @set_limit(number)
+    ["every", number, "minutes"] if body is none => @set_interval(number)
+    ["every", ..] => fail mistake("the time between readings is `every NUMBER minutes`, even for 1")
     ["healthy"] if body is not none => @description.set_healthy(words)
     ["drift", name] if body is not none => @description.add_drift(name, words)
     ["scale", step] if body is none => @description.set_scale(step)
@@ -290,6 +297,13 @@ fn Draft.set_limit(edit self, number: Str) {
   )
 }
 
+fn Draft.set_interval(edit self, number: Str) {
+  if @interval is not none { fail mistake("there's already an `every` line") }
+  @interval = read_interval(number) else fail mistake(
+    "{number} isn't an interval, which is a whole number of minutes from 1 to 1440"
+  )
+}
+
 fn Draft.finish(self) -> Plan {
   proved require @is_consistent()
 
@@ -308,7 +322,7 @@ fn Draft.finish(self) -> Plan {
   if @sets.is_empty() { fail mistake("there's no `set` of rules") }
   limit = @limit else fail mistake("there's no false alarm `limit`")
   bands = List.filled_by(@tops.size, at => Band { name: @band_names[at], top: @tops[at] })
-  Plan { bands, healthy, drifts, sets: @sets, limit }
+  Plan { bands, healthy, drifts, sets: @sets, limit, interval: @interval }
 }
 
 // Returns the healthy filler's chances, and the one drift.
@@ -490,6 +504,8 @@ fn parse_cell(word: Str) -> Cell {
 }
 
 fn read_limit(word: Str) -> Limit? { Limit.of(try Readings.read(word)) }
+
+fn read_interval(word: Str) -> Interval? { Interval.of(try word.to_int()) }
 
 // With two places fewer than a Chance, a percentage has the same units.
 type Percent = Decimal(16)

@@ -125,6 +125,7 @@ const forms: List<Text> = [
   "rule NAME : COUNT in a row in BAND …",
   "set NAME : RULE …",
   "limit NUMBER",
+  "every COUNT minutes",
 ]
 
 // The forms that only a plan with no typed chances has.
@@ -216,6 +217,8 @@ test "a line with a wrong, missing, extra or misplaced word is refused, unless i
 test "so is such a line where the fillers are described" {
   check_slips(described, each(0..7), described_forms + forms[3..])
 }
+
+test "so is such a line about time" { check_slips("{sample}\nevery 5 minutes", 9, forms) }
 
 test "a damaged plan is read or refused, with no panic" (position: u16, new_byte: u8?) {
   var bytes = copy each(sample, described).bytes
@@ -341,4 +344,27 @@ test "a band needs chances, unless the fillers are described" {
   expect mistake_with("402", "402 #") == "3: {ending}, as on line 2"
   expect mistake_in(described.lines()[4..].join("\n"))
     == "1: {ending}, unless the plan has `healthy` and `drift` lines"
+}
+
+test "an `every` line may come anywhere in either kind of plan, and changes nothing else" (
+  interval: Interval,
+) {
+  text = each(sample, described)
+  plan = parse(text)
+  expect plan.interval is none
+  lines = text.lines()
+  for at in 0..=lines.size {
+    timed = lines[..at] + ["every {interval} minutes"] + lines[at..]
+    expect parse(timed.join("\n")) == Plan { ..plan, interval }
+  }
+}
+
+test "there's at most one interval, which is a whole number of minutes from 1 to 1440" {
+  word = each("0", "-5", "1441", "2.5", "five", "1,000", "99999999999999999999")
+  expect mistake_with("# Peas", "every {word} minutes").starts_with("1: {word} isn't an interval")
+  expect mistake_with("# Peas", "every {each(1, 1440)} minutes") == "accepted"
+  expect mistake_with("# Peas", "every 5 minutes\nevery 5 minutes")
+    == "2: there's already an `every` line"
+  expect mistake_with("# Peas", each("every 1 minute", "every 2 hours", "every: 5 minutes"))
+    == "1: the time between readings is `every NUMBER minutes`, even for 1"
 }

@@ -5,6 +5,7 @@ import ./bands { Chance }
 import ./comparison { Candidate, Comparison }
 import ./plan { Drift, Plan }
 import ./replay { Replay }
+import ./timing { Interval, in_minutes }
 
 // A column has a heading in a table, and a label among the exact averages.
 data Title { heading: Text, label: Text }
@@ -59,7 +60,7 @@ fn verdict(comparison: Comparison) -> Text {
   if comparison.recommended is some(at) {
     best = comparison.candidates[at]
     return "Recommended: {best.name}\n"
-      + "It catches the drift in {best.outlook.overall.rounded_text()} readings on average."
+      + "It catches the drift in {delay_text(best.outlook.overall, comparison.interval)} on average."
   }
 
   if not comparison.candidates.any(candidate => comparison.meets_limit(candidate)) {
@@ -69,6 +70,12 @@ fn verdict(comparison: Comparison) -> Text {
   } else {
     "No set is recommended: those that meet the false alarm limit never catch the drift."
   }
+}
+
+fn delay_text(average: Average, interval: Interval?) -> Text {
+  readings = "{average.rounded_text()} readings"
+  minutes = interval else return readings
+  "{readings} ({in_minutes(average, minutes).rounded_text()} minutes)"
 }
 
 // A fraction can have thousands of digits, so each gets a line and not a cell.

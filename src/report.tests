@@ -1,6 +1,7 @@
 import big { Nat }
 import ./bands { Proportion }
 import ./comparison { compare }
+import ./fraction { Fraction }
 import ./plan { Plan, parse }
 
 // Each set stops on one reading, so its average is 1 over the chance of its band.
@@ -70,6 +71,12 @@ test "a lone drift keeps its name as it's written, and has no Overall" {
   expect comparison_text(lone).contains("\nSet    Histories  Merged  Healthy  drifting  Limit\n")
   expect verdict(lone).ends_with("those that meet the false alarm limit never catch the drift.")
   expect not exact_text(lone).contains("overall")
+}
+
+test "the minutes come from the exact average, and not from the one that's printed" {
+  expect delay_text(:finite(Fraction(14, 3)), 10) == "4.67 readings (46.67 minutes)"
+  expect delay_text(:finite(Fraction(1001, 1000)), 5) == "1.00 readings (5.01 minutes)"
+  expect delay_text(:finite(Fraction(1001, 1000)), 1440) == "1.00 readings (1,441.44 minutes)"
 }
 
 test "a chance is printed in full, with no trailing zeros" (chance: Chance) {

@@ -3,9 +3,9 @@ import parallel
 import ./average { average_readings, is_average }
 import ./bands { Band }
 import ./chain { Chain }
-import ./fraction { Fraction }
+import ./limit { Limit }
 import ./overall { Weighted, is_overall, overall_of }
-import ./plan { Drift, Limit, Plan, Readings, RuleSet, is_valid }
+import ./plan { Drift, Plan, RuleSet, is_valid }
 import ./recommend { Outlook, is_best, meets }
 import ./timing { Interval }
 
@@ -27,7 +27,7 @@ pub type Comparison {
 }
   claim every candidate in @candidates { candidate.histories <= 50_000 }
   // The recommended set is the best of all those that are listed.
-  claim is_best(@recommended, @candidates.map(candidate => candidate.outlook), as_fraction(@limit))
+  claim is_best(@recommended, @candidates.map(candidate => candidate.outlook), @limit.in_readings())
 
 // A chain with fewer histories than this is solved in seconds.
 pub const many_histories = 10_000
@@ -88,7 +88,7 @@ pub fn compare(plan: Plan, on_large: fn(Str)) -> Comparison {
   }
 
   outlooks = candidates.map(candidate => candidate.outlook)
-  recommended = recommend.recommend(outlooks, as_fraction(plan.limit))
+  recommended = recommend.recommend(outlooks, plan.limit.in_readings())
   Comparison {
     candidates,
     drifts: plan.drifts,
@@ -99,9 +99,9 @@ pub fn compare(plan: Plan, on_large: fn(Str)) -> Comparison {
 }
 
 pub fn Comparison.meets_limit(self, candidate: Candidate) -> Bool {
-  claim result == meets(candidate.outlook, as_fraction(@limit))
+  claim result == meets(candidate.outlook, @limit.in_readings())
 
-  candidate.outlook.meets_limit(as_fraction(@limit))
+  candidate.outlook.meets_limit(@limit.in_readings())
 }
 
 fn histories_of(set: RuleSet, bands: [Band]) -> Chain {
@@ -134,11 +134,4 @@ fn study(set: RuleSet, plan: Plan, on_large: fn()) -> Candidate {
     by_drift,
     outlook,
   }
-}
-
-fn as_fraction(limit: Limit) -> Fraction {
-  claim result.numerator.value() == limit.units and result.denominator.value() == 1_000_000_000
-
-  one: Readings = 1
-  Fraction(u64(limit.units), u64(one.units))
 }

@@ -805,3 +805,121 @@ test "adding `every` changes nothing that's printed but the recommendation's min
     expect run_command("chances timed") == run_command("chances plan")
   })
 }
+
+test "a limit in hours is turned into readings" with scenarios {
+  with_tool(() => {
+    write_file("plan", "{three_sets}\nevery 5 minutes\nlimit 40 hours\n")
+    stdout = """
+      Average readings until a stop. A healthy filler has to average at least 480.00 (40 hours).
+
+      Set    Histories  Merged    Healthy  Drifting  Limit
+      wide           1       1     500.00      4.00  met
+      tight          1       1     100.00      2.00  missed
+      pairs          2       2  10,100.00      6.00  met
+
+      Recommended: wide
+      It catches the drift in 4.00 readings (20.00 minutes) on average.
+
+      """
+    expect run_command("compare plan") == CommandResult { stdout }
+  })
+}
+
+test "no set is recommended if none runs for enough hours" with scenarios {
+  with_tool(() => {
+    write_file("plan", "{three_sets}\nevery 1 minutes\nlimit 1000.50 hours\n")
+    stdout = """
+      Average readings until a stop. A healthy filler has to average at least 60,030.00 (1,000.5 hours).
+
+      Set    Histories  Merged    Healthy  Drifting  Limit
+      wide           1       1     500.00      4.00  missed
+      tight          1       1     100.00      2.00  missed
+      pairs          2       2  10,100.00      6.00  missed
+
+      No set is recommended: none meets the false alarm limit.
+
+      """
+    expect run_command("compare plan") == CommandResult { exit_code: 1, stdout }
+  })
+}
+
+// The set `wide` averages 500 readings, which are 50 hours at 6 minutes and 41 2/3 hours at 5.
+test "a limit in hours isn't rounded to be compared" with scenarios {
+  (interval, met, missed) = each((6, "50", "50.000000001"), (5, "41.666666666", "41.666666667"))
+  with_tool(
+    () => for (hours, best) in [(met, "wide"), (missed, "pairs")] {
+      write_file("plan", "{three_sets}\nevery {interval} minutes\nlimit {hours} hours\n")
+      stdout = run_command("compare plan").stdout
+      expect stdout.contains(" at least 500.00 ({hours} hours).\n")
+      expect stdout.contains("Recommended: {best}\n")
+    }
+  )
+}
+
+// With a chance of 0.07, `single` averages 100/7 readings, which are 5 hours at 21 minutes.
+test "an average that's exactly the limit meets it, even if neither is a decimal" with scenarios {
+  text = small_plan.replace("390  healthy 0.1", "390  healthy 0.07")
+  with_tool(() => {
+    write_file("plan", text.replace("limit 10", "limit 5 hours\nevery 21 minutes"))
+    expect run_command("compare plan").stdout.contains("Recommended: single\n")
+  })
+}
+
+test "a limit in hours with no interval, or shorter than one, is refused at its line"
+    with scenarios {
+  with_tool(() => {
+    write_file("plan", "limit 40 hours\n{three_sets}\n")
+    expect run_command("compare plan")
+      == refused("plan, line 1: a limit in hours needs an `every NUMBER minutes` line")
+    write_file("plan", "{three_sets}\nlimit 0.25 hours\nevery 20 minutes\n")
+    expect run_command("compare plan")
+      == refused("plan, line 10: the limit is shorter than one interval of 20 minutes")
+  })
+}
+
+const timed_drifts = """
+  limit 7.5 hours
+  healthy: mean 400 spread 2
+  drift light: mean 396 spread 2 share 3
+  drift jam: mean 370 spread 2
+  band low: below 396
+  band fine: heavier
+  rule one_low: 1 of 1 in low
+  rule two_low: 2 of 3 in low
+  set single: one_low
+  set double: two_low
+  every 10 minutes
+  """
+
+test "with several drifts, the minutes are Overall's" with scenarios {
+  with_tool(() => {
+    write_file("plan", timed_drifts)
+    stdout = """
+      Average readings until a stop. A healthy filler has to average at least 45.00 (7.5 hours).
+
+      Set     Histories  Merged   Healthy  light   jam  Overall  Limit
+      single          1       1     43.96   2.00  1.00     1.75  missed
+      double          3       3  1,021.13   4.67  2.00     4.00  met
+
+      Recommended: double
+      It catches the drift in 4.00 readings (40.00 minutes) on average.
+
+      """
+    expect run_command("compare plan") == CommandResult { stdout }
+  })
+}
+
+test "a replay says nothing of time" with scenarios {
+  with_tool(() => {
+    write_file("plan", timed_drifts)
+    stdout = """
+      Stop at reading 3 (line 3 of the log).
+        two_low fired (2 of 3):
+          reading 1 weighs 395.5 (low)
+          reading 3 weighs 394 (low)
+
+      """
+    expect run_command("replay plan double -", input: "395.5\n401\n394\n400\n")
+      == CommandResult { exit_code: 1, stdout }
+  })
+}

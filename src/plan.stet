@@ -4,16 +4,12 @@ import big { Integer, Nat }
 import system
 import ./bands { Band, Chance, Proportion, Top, Weight }
 import ./filler { Filler, Width }
+import ./limit { Amount, Hours, Limit, Readings }
 import ./overall { Share }
 import ./rules { Rule }
 import ./timing { Interval }
 
 pub data RuleSet { name: Text, rules: List<Rule> }
-
-pub type Readings = Decimal(9)
-
-// The fewest readings that a healthy filler may average until a stop.
-pub type Limit = Readings where it >= 1
 
 // A plan with typed chances has one drift, which has no name.
 pub data Drift { name: Text?, share: Share, chances: List<Chance> }
@@ -52,6 +48,9 @@ type Description {
   scale: Width? = none,
 }
 
+// The `every` line may come later, so hours keep their line until the whole plan has been read.
+type WrittenLimit = readings(Readings) | hours(Hours, line: Int)
+
 // What the lines so far have said.
 type Draft {
   band_names: List<Text> = [],
@@ -63,7 +62,7 @@ type Draft {
   description: Description = Description {},
   rules: List<Rule> = [],
   sets: List<RuleSet> = [],
-  limit: Limit? = none,
+  limit: WrittenLimit? = none,
   interval: Interval? = none,
 }
 
@@ -149,13 +148,15 @@ spec fn is_rule_form(words: [Str]) -> Bool {
   words is [_, "of", _, "in", _, ..] | [_, "in", "a", "row", "in", _, ..]
 }
 
+spec fn is_number_form(words: [Str]) -> Bool {
+  words is ["limit", _] | ["limit", _, "hours"] | ["every", _, "minutes"] | ["scale", _]
+}
+
 // The line is blank, or has all the fixed words of one form, each in its place. There's just one
 // word for each name or number, except in the list that ends a rule or a set.
 spec fn is_well_formed(line: Str) -> Bool {
   head = line.cut(':').0.words().list()
-  body = line.cut(':').1
-    else return line.is_empty() or head is ["limit", _] | ["every", _, "minutes"] | ["scale", _]
-
+  body = line.cut(':').1 else return line.is_empty() or is_number_form(head)
   match head {
     ["healthy"] => is_filler_form(body.words().list())
     ["drift", _] => is_drift_form(body.words().list())
@@ -204,6 +205,8 @@ fn Draft.add_line(edit self, line: Str, line_number: Int) {
     ["rule", name] if body is not none => @add_rule(name, words)
     ["set", name] if body is not none => @add_set(name, words)
     ["limit", number] if body is none => @set_limit(number)
+    ["limit", number, "hours"] if body is none => @set_limit_in_hours(number, line_number)
+    ["limit", _, "hour"] => fail mistake("a limit in hours is `limit NUMBER hours`, even for 1")
     ["every", number, "minutes"] if body is none => @set_interval(number)
     ["every", ..] => fail mistake("the time between readings is `every NUMBER minutes`, even for 1")
     ["healthy"] if body is not none => @description.set_healthy(words)
@@ -291,10 +294,26 @@ fn Draft.add_set(edit self, name: Str, rule_names: [Str]) {
 }
 
 fn Draft.set_limit(edit self, number: Str) {
-  if @limit is not none { fail mistake("there's already a limit") }
-  @limit = read_limit(number) else fail mistake(
+  @check_no_limit()
+  count = read_readings(number) else fail mistake(
     "{number} isn't a limit: write an average number of readings, from 1 to 9 billion"
   )
+
+  @limit = :readings(count)
+}
+
+fn Draft.set_limit_in_hours(edit self, number: Str, line_number: Int) {
+  @check_no_limit()
+  hours = read_hours(number) else fail mistake(
+    "{number} isn't a limit in hours, which is above 0 and at most 1000000, with at most 9 decimal "
+      + "places"
+  )
+
+  @limit = :hours(hours, line_number)
+}
+
+fn Draft.check_no_limit(self) {
+  if @limit is not none { fail mistake("there's already a limit") }
 }
 
 fn Draft.set_interval(edit self, number: Str) {
@@ -320,9 +339,24 @@ fn Draft.finish(self) -> Plan {
   }
 
   if @sets.is_empty() { fail mistake("there's no `set` of rules") }
-  limit = @limit else fail mistake("there's no false alarm `limit`")
+  limit = @finished_limit()
   bands = List.filled_by(@tops.size, at => Band { name: @band_names[at], top: @tops[at] })
   Plan { bands, healthy, drifts, sets: @sets, limit, interval: @interval }
+}
+
+fn Draft.finished_limit(self) -> Limit {
+  written = @limit else fail mistake("there's no false alarm `limit`")
+  match written {
+    :readings(count) => :readings(count)
+    :hours(hours, line) => {
+      interval = @interval
+        else fail Mistake { line, message: "a limit in hours needs an `every NUMBER minutes` line" }
+      Limit.of_hours(hours, interval) else fail Mistake {
+        line,
+        message: "the limit is shorter than one interval of {interval} minutes",
+      }
+    }
+  }
 }
 
 // Returns the healthy filler's chances, and the one drift.
@@ -503,7 +537,9 @@ fn parse_cell(word: Str) -> Cell {
   )
 }
 
-fn read_limit(word: Str) -> Limit? { Limit.of(try Readings.read(word)) }
+fn read_readings(word: Str) -> Readings? { Readings.of(try Amount.read(word)) }
+
+fn read_hours(word: Str) -> Hours? { Hours.of(try Amount.read(word)) }
 
 fn read_interval(word: Str) -> Interval? { Interval.of(try word.to_int()) }
 

@@ -48,7 +48,7 @@ test "reads every kind of line" {
   off_target = Rule { name: "off_target", needed: 4, window: 4, bands: [2, 0] }
   two_low = Rule { name: "two_low", needed: 2, window: 3, bands: [0] }
   expect plan.sets == [RuleSet { name: "both", rules: [off_target, two_low] }]
-  expect plan.limit == 20.5
+  expect plan.limit == :readings(20.5)
 }
 
 test "reads a plan that was saved on Windows" {
@@ -125,6 +125,7 @@ const forms: List<Text> = [
   "rule NAME : COUNT in a row in BAND …",
   "set NAME : RULE …",
   "limit NUMBER",
+  "limit NUMBER hours",
   "every COUNT minutes",
 ]
 
@@ -218,7 +219,9 @@ test "so is such a line where the fillers are described" {
   check_slips(described, each(0..7), described_forms + forms[3..])
 }
 
-test "so is such a line about time" { check_slips("{sample}\nevery 5 minutes", 9, forms) }
+test "so is such a line about time" {
+  check_slips("{sample} hours\nevery 5 minutes", each(8, 9), forms)
+}
 
 test "a damaged plan is read or refused, with no panic" (position: u16, new_byte: u8?) {
   var bytes = copy each(sample, described).bytes
@@ -237,7 +240,7 @@ test "an edge, a chance and the limit are each read as they're written" (
   edge: Weight,
   healthy: Chance,
   percent: PercentUnits,
-  limit: Limit,
+  limit: Readings,
 ) {
   text = """
     band low:  below {edge.text()}  healthy {healthy.text()}  drifting rest
@@ -248,7 +251,7 @@ test "an edge, a chance and the limit are each read as they're written" (
     """
   plan = parse(text)
   [low, high] = plan.drifts[0].chances else panic("there are two bands")
-  expect plan.bands[0].top == :below(edge) and plan.limit == limit
+  expect plan.bands[0].top == :below(edge) and plan.limit == :readings(limit)
   expect plan.healthy == [healthy, 1 - healthy]
   expect high.units == percent and low == 1 - high
 }
@@ -367,4 +370,60 @@ test "there's at most one interval, which is a whole number of minutes from 1 to
     == "2: there's already an `every` line"
   expect mistake_with("# Peas", each("every 1 minute", "every 2 hours", "every: 5 minutes"))
     == "1: the time between readings is `every NUMBER minutes`, even for 1"
+}
+
+// The limit is on line 9.
+fn with_hours(hours: Str, interval: Int) -> Text {
+  sample.replace("limit 20.5", "limit {hours} hours\nevery {interval} minutes")
+}
+
+test "hours are read as they're written, unless they're shorter than one interval" (
+  hours: Hours,
+  interval: Interval,
+) {
+  text = with_hours(hours.text(), interval)
+  if hours * 60 >= Amount.units(interval * 1_000_000_000) {
+    expect parse(text).limit == :hours(hours, interval)
+  } else {
+    expect mistake_in(text) == "9: the limit is shorter than one interval of {interval} minutes"
+  }
+}
+
+test "a limit may be exactly one interval, and no less" {
+  (enough, too_few, interval) = each(
+    ("0.25", "0.249999999", 15),
+    ("24", "23.999999999", 1440),
+    ("0.016666667", "0.016666666", 1),
+  )
+  expect mistake_in(with_hours(enough, interval)) == "accepted"
+  expect mistake_in(with_hours(too_few, interval)).starts_with("9: the limit is shorter than")
+}
+
+test "hours are never rounded, or out of range" {
+  word = each("0", "-40", "1000000.000000001", "1.0000000001", "1,000", "1e300", "forty")
+  expect mistake_in(with_hours(word, 5)).starts_with("9: {word} isn't a limit in hours")
+  expect mistake_in(with_hours(each("1000000", "1.000000001"), 1)) == "accepted"
+  expect mistake_with("20.5", "1 hour") == "9: a limit in hours is `limit NUMBER hours`, even for 1"
+}
+
+test "a limit in hours is refused at its own line, wherever `every` is" {
+  lines = each(sample, described).replace("limit 20.5", "#").lines()
+  for at in 0..=lines.size {
+    limited = lines[..at] + ["limit 0.25 hours"] + lines[at..]
+    expect mistake_in(limited.join("\n"))
+      == "{at + 1}: a limit in hours needs an `every NUMBER minutes` line"
+    for to in 0..=limited.size {
+      timed = (limited[..to] + ["every 15 minutes"] + limited[to..]).join("\n")
+      expect parse(timed).limit == :hours(0.25, 15)
+      expect mistake_in(timed.replace("every 15", "every 16"))
+        .starts_with("{if to <= at { at + 2 } else { at + 1 }}: the limit is shorter than")
+    }
+  }
+}
+
+test "there's just one limit, in readings or in hours" {
+  first = each("limit 200", "limit 40 hours")
+  second = each("limit 200", "limit 40 hours")
+  expect mistake_with("limit 20.5", "{first}\n{second}\nevery 5 minutes")
+    == "10: there's already a limit"
 }

@@ -3,6 +3,7 @@ import unicode
 import ./average { Average }
 import ./bands { Chance }
 import ./comparison { Candidate, Comparison }
+import ./limit { Amount, Limit }
 import ./plan { Drift, Plan }
 import ./replay { Replay }
 import ./timing { Interval, in_minutes }
@@ -44,12 +45,21 @@ pub fn comparison_text(comparison: Comparison) -> Text {
     )
   }
 
-  limit = comparison.limit.text().without_trailing_zeros().with_commas()
+  limit = limit_text(comparison.limit)
   grid =
     unicode.format_table(rows, [:left, :right, :right] + headings.map(_ => unicode.Align.right))
   "Average readings until a stop. A healthy filler has to average at least {limit}.\n\n"
     + "{grid}\n{verdict(comparison)}\n"
 }
+
+fn limit_text(limit: Limit) -> Text {
+  match limit {
+    :readings(count) => amount_text(count)
+    :hours(hours, _) => "{limit.in_readings().rounded_text()} ({amount_text(hours)} hours)"
+  }
+}
+
+fn amount_text(amount: Amount) -> Text { amount.text().without_trailing_zeros().with_commas() }
 
 fn verdict(comparison: Comparison) -> Text {
   claim match comparison.recommended {

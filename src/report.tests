@@ -79,6 +79,12 @@ test "the minutes come from the exact average, and not from the one that's print
   expect delay_text(:finite(Fraction(1001, 1000)), 1440) == "1.00 readings (1,441.44 minutes)"
 }
 
+test "a limit in hours is printed in rounded readings, and then in all its hours" {
+  expect limit_text(:hours(1, 7)) == "8.57 (1 hours)"
+  expect limit_text(:hours(1.000000001, 60)) == "1.00 (1.000000001 hours)"
+  expect limit_text(:hours(1_000_000, 1)) == "60,000,000.00 (1,000,000 hours)"
+}
+
 test "a chance is printed in full, with no trailing zeros" (chance: Chance) {
   text = chance_text(chance)
   expect Proportion.read(text) == chance

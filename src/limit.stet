@@ -1,0 +1,32 @@
+// The false alarm limit: the least that a healthy filler may average until a stop.
+import ./fraction { Fraction }
+import ./timing { Interval }
+
+// A number as a plan's limit gives it.
+pub type Amount = Decimal(9)
+
+pub type Readings = Amount where it >= 1
+pub type Hours = Amount where 0 < it <= 1_000_000
+
+// Hours are kept as they're written, since their readings needn't be a decimal: 1 hour at 7 minutes
+// is 60/7.
+pub type Limit = readings(Readings) | hours(Hours, Interval)
+
+const one: Amount = 1
+
+pub fn Limit.in_readings(self) -> Fraction {
+  claim if self is :readings(count) {
+    result.numerator.value() == count.units and result.denominator.value() == 1_000_000_000
+  }
+
+  match self {
+    :readings(count) => Fraction(u64(count.units), u64(one.units))
+    :hours(hours, interval) => Fraction(u64(hours.units * 60), u64(one.units * interval))
+  }
+}
+
+// Returns none if the hours are shorter than one interval.
+pub fn Limit.of_hours(hours: Hours, interval: Interval) -> Limit? {
+  limit = Limit.hours(hours, interval)
+  if limit.in_readings().is_less_than(Fraction(1, 1)) { none } else { limit }
+}

@@ -3,7 +3,7 @@ import parallel
 import ./average { average_readings, is_average }
 import ./bands { Band }
 import ./chain { Chain }
-import ./limit { Limit }
+import ./limit { Limit, lasts }
 import ./overall { Weighted, is_overall, overall_of }
 import ./plan { Drift, Plan, RuleSet, is_valid }
 import ./recommend { Outlook, is_best, meets }
@@ -68,6 +68,12 @@ pub fn compare(plan: Plan, on_large: fn(Str)) -> Comparison {
     every drift in result.candidates[best].by_drift { drift.average is :finite(_) }
   }
 
+  // Under the recommended set, a healthy filler averages at least the hours that were asked for.
+  claim if succeeds and result.recommended is some(best) and plan.limit is :hours(hours, _) {
+    plan.interval is some(interval)
+      and lasts(result.candidates[best].outlook.healthy, interval, hours)
+  }
+
   // No set is merged or solved until every set is known to be small enough.
   claim before study(_, _, _) {
     every set in plan.sets {
@@ -100,6 +106,9 @@ pub fn compare(plan: Plan, on_large: fn(Str)) -> Comparison {
 
 pub fn Comparison.meets_limit(self, candidate: Candidate) -> Bool {
   claim result == meets(candidate.outlook, @limit.in_readings())
+  claim if @limit is :hours(hours, interval) {
+    result == lasts(candidate.outlook.healthy, interval, hours)
+  }
 
   candidate.outlook.meets_limit(@limit.in_readings())
 }

@@ -4,7 +4,7 @@ import big { Integer, Nat }
 import system
 import ./bands { Band, Chance, Proportion, Top, Weight }
 import ./filler { Filler, Width }
-import ./limit { Amount, Hours, Limit, Readings }
+import ./limit { Amount, Hours, Limit, Readings, covers }
 import ./overall { Share }
 import ./rules { Rule }
 import ./timing { Interval }
@@ -118,7 +118,8 @@ spec fn are_chances(chances: [Chance], band_count: Int) -> Bool {
 }
 
 // Each filler's chances add up to exactly 1, the bands rise and cover every weight, and there are
-// sets, whose rules count only those bands.
+// sets, whose rules count only those bands. A limit in hours has the plan's own interval, and is no
+// shorter than that.
 pub spec fn is_valid(plan: Plan) -> Bool {
   are_chances(plan.healthy, plan.bands.size)
     and not plan.drifts.is_empty()
@@ -127,6 +128,9 @@ pub spec fn is_valid(plan: Plan) -> Bool {
     and (plan.bands.last() is some(heaviest) and heaviest.top is :open)
     and not plan.sets.is_empty()
     and are_usable(plan.sets, plan.bands.size)
+    and if plan.limit is :hours(hours, interval) {
+      plan.interval == interval and covers(hours, interval)
+    }
 }
 
 spec fn is_band_form(words: [Str]) -> Bool {

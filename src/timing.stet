@@ -5,6 +5,14 @@ import ./average { Average }
 pub type Interval = Int where 1 <= it <= 1440
 
 pub fn in_minutes(average: Average, interval: Interval) -> Average {
+  claim match (average, result) {
+    (:finite(readings), :finite(minutes)) => minutes.numerator.value()
+        * readings.denominator.value()
+      == interval * readings.numerator.value() * minutes.denominator.value()
+    (:endless, :endless) => true
+    else => false
+  }
+
   :finite(readings) = average else return :endless
   :finite(readings.times(u64(interval)))
 }

@@ -82,6 +82,36 @@ With two or more drifts, Overall is the mean of their exact averages, weighted b
 `never` if any of them is. The recommended set has the lowest Overall of those that meet the limit.
 Each drift is solved separately, on as many cores as there are, so more drifts take longer.
 
+## Giving the limit in hours
+
+Either kind of plan may say how often a can is weighed, and can then give its limit in hours. Put
+these in place of the limit in examples/peas.plan, and save that as timed.plan:
+
+    every 5 minutes
+    limit 24 hours
+
+The table stays in readings:
+
+    $ ./filler compare timed.plan
+    Average readings until a stop. A healthy filler has to average at least 288.00 (24 hours).
+
+    Set           Histories  Merged  Healthy  Drifting  Limit
+    limits_only           1       1   370.37     43.90  met
+    two_of_three          7       7   225.43     20.01  missed
+    four_of_five         29      29   166.04     12.66  missed
+    long_runs            15      15   152.73     14.58  missed
+    everything          295     215    91.75      9.22  missed
+
+    Recommended: limits_only
+    It catches the drift in 43.90 readings (219.49 minutes) on average.
+
+- **`every`** is the time between readings, a whole number of minutes from 1 to 1440. A plan may
+  have one such line, anywhere. The recommendation then gives minutes too, with either kind of
+  limit.
+- **A limit in hours** needs `every`, and can't be shorter than one interval. Each reading stands
+  for one interval. Hours have at most 9 decimal places, and are at most 1000000.
+- The words are always `minutes` and `hours`, even for 1.
+
 ## Replaying a log
 
     $ ./filler replay examples/peas.plan two_of_three examples/monday.log
@@ -123,7 +153,8 @@ recommendation or a stop, 2 for bad input, and 3 if the output couldn't be writt
 - **A rule** fires when at least K of the last N readings are in any of its bands. So `three_off`
   fires on low, high, low. For "on the same side", write a rule for each side.
 - **A set** stops the filler when any of its rules fires.
-- **The limit** is the fewest readings that a healthy filler may average until a stop.
+- **The limit** is the fewest readings that a healthy filler may average until a stop. A plan has
+  just one, in readings or in hours.
 
 Define each name before you use it. Any `#` begins a comment, and blank lines are skipped. In a
 plan or a log, lines end with LF or CR LF. A file whose lines are parted in another way, such as by
@@ -162,6 +193,10 @@ Proved, for any rules, chances and readings:
   with its own average for each filler. The set that the report names meets the plan's limit and
   catches every drift, and no set that meets the limit has a lower Overall. There's a recommendation
   whenever any set qualifies.
+- **Hours and minutes.** A set meets a limit in hours just when its exact healthy average, times the
+  plan's interval, is at least that long. An accepted plan with such a limit has an interval, and
+  the limit is no shorter. An average is turned into minutes exactly. That it's the recommended
+  set's Overall whose minutes are printed is only tested.
 - **The scale.** The weight at which an edge is cut is just the one that parts the cans whose
   readings fall on its two sides. The bands' chances add up to the chance that's found for each cut.
   Finding that chance, from the mean and the spread, is only tested.
@@ -193,6 +228,8 @@ Only tested:
   inputs, and twelve chances that are within 1e-35 of a half in their last place.
 - That `chances` prints each chance in full and in its place, so that typing them in gives the same
   averages.
+- That adding `every` to a plan changes nothing that `compare` or `chances` prints but the
+  recommendation's minutes, and that a refused limit in hours is named by its own line.
 - That merging leaves no two equivalent states, and how a tie between sets is broken.
 - That histories are counted rightly, that only a set with more than 50,000 is refused, that the
   first such set is named, and that counting them takes little memory.

@@ -49,6 +49,23 @@ fine  0.891370463098  0.598617908398  0.226626335294
 high  0.002979763235  0.000088417285  0.000001017083
 END
 
+grep -v '^limit ' "$examples/peas.plan" > timed.plan
+printf 'every 5 minutes\nlimit 24 hours\n' >> timed.plan
+expect_exit 0 "$PROGRAM" compare timed.plan
+diff - out <<'END'
+Average readings until a stop. A healthy filler has to average at least 288.00 (24 hours).
+
+Set           Histories  Merged  Healthy  Drifting  Limit
+limits_only           1       1   370.37     43.90  met
+two_of_three          7       7   225.43     20.01  missed
+four_of_five         29      29   166.04     12.66  missed
+long_runs            15      15   152.73     14.58  missed
+everything          295     215    91.75      9.22  missed
+
+Recommended: limits_only
+It catches the drift in 43.90 readings (219.49 minutes) on average.
+END
+
 expect_exit 1 "$PROGRAM" replay "$examples/peas.plan" two_of_three "$examples/monday.log"
 diff - out <<'END'
 Stop at reading 9 (line 10 of the log).

@@ -179,27 +179,29 @@ CR alone, is refused.
 The proofs are about any answer that's given. They don't show that a run finishes, or fits in
 memory. They take Stet's own libraries as right, for big numbers, decimals and splitting lines.
 
+They're also about the plan as the program has read it. That it reads every line, and each number,
+name and unit as you meant it, is only tested. For example, only tests show that `limit 40 hours` is
+taken as 40 hours and not as 40 readings.
+
 Proved, for any rules, chances and readings:
-- **The averages are exact,** given the checks under "Checked on every run". Each is the limit of the
-  average readings until a stop, as a cap on the readings is raised. It's `never` just when the
-  filler is certain to run for ever. src/run_length.stet defines that from the rules and the chances
-  alone, so the proof covers setting up the equations, and turning their digits into a fraction. An
-  average is rounded to the nearest hundredth for printing, with a half rounded up.
+- **The averages are exact** for the bands' chances, given the checks under "Checked on every run".
+  An average is `never` just when those chances can never cause a stop. It's rounded to the nearest
+  hundredth for printing, with a half rounded up. src/run_length.stet defines the average from the
+  rules and the chances alone, so the proof also covers setting up the equations.
 - **The chain** that's solved stops on exactly the first reading that completes a pattern, both
   before and after its histories are merged.
 - **Overall** is exactly the mean of the drifts' averages, weighted by their shares. It's `never`
   just when one of them is.
-- **The recommendation.** `compare` reports on every set of the plan that it read, in order, each
-  with its own average for each filler. The set that the report names meets the plan's limit and
-  catches every drift, and no set that meets the limit has a lower Overall. There's a recommendation
-  whenever any set qualifies.
+- **The recommendation.** `compare` works out every set's average for each filler. The set that the
+  report names meets the plan's limit and catches every drift, and no set that meets the limit has a
+  lower Overall. There's a recommendation whenever any set qualifies.
 - **Hours and minutes.** A set meets a limit in hours just when its exact healthy average, times the
   plan's interval, is at least that long. An accepted plan with such a limit has an interval, and
   the limit is no shorter. An average is turned into minutes exactly. That it's the recommended
   set's Overall whose minutes are printed is only tested.
-- **The scale.** The weight at which an edge is cut is just the one that parts the cans whose
-  readings fall on its two sides. The bands' chances add up to the chance that's found for each cut.
-  Finding that chance, from the mean and the spread, is only tested.
+- **The scale.** Each band's edge is moved to just the true weight at which the scale's readings
+  cross it, such as 394.5 for `below 395` on a scale of whole grams. Working out the bands' chances
+  from those weights, the mean and the spread is only tested.
 - **No set is solved** until every set of the plan is known to have at most 50,000 histories.
 - **A replay's readings** are the weights on the log's lines, in order, with their signs and all
   their digits. None is skipped, and a line that isn't a weight, a comment or blank is never passed
@@ -233,9 +235,8 @@ Only tested:
 - That merging leaves no two equivalent states, and how a tie between sets is broken.
 - That histories are counted rightly, that only a set with more than 50,000 is refused, that the
   first such set is named, and that counting them takes little memory.
-- That every line of a plan is used, and its numbers and names are read as they're meant. That a
-  valid plan or log is accepted, and that a plan's other mistakes are refused. The tests spoil each
-  word of each kind of line.
+- That a valid plan or log is accepted, and that a plan's other mistakes are refused. The tests
+  spoil each word of each kind of line.
 - That rarer line endings, such as a form feed, hide nothing either.
 - Which side of a band's edge a weight falls on, and that a replay ignores the lines after its stop.
 - The rest of what's printed: that the table has a row for each set, its cells, the text of each

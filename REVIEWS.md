@@ -36,3 +36,47 @@ examples/peas.plan unless another is named.
 5. **A set can miss a limit that's printed as the same number.** With `every 5 minutes` and
    `limit 18.7862 hours`, the limit and `two_of_three` both show 225.43, and the set has `missed`.
    That's right, but the recommendation goes from 20.01 readings to 43.90 for no visible reason.
+
+## 2027-01-07, at 149c98f: no bug found
+
+This review looked where the one above didn't: large chains, wide windows and files that change.
+
+### What I tried
+- **15 sets of up to 10 rules and 31,009 histories,** against a separate model in Python that uses
+  floats. Histories, Merged and both averages agreed. Four of the sets had over 10,000 histories.
+- **Exact fractions against formulas,** for `N in a row`, `2 of N` and `1 of N` in 300 plans with up
+  to 18 decimal places, and for `2 of 50000`. `2 of 50001` is refused, and the warning begins at
+  just 10,000 histories. A chance that's a multiple of the solver's modulus is solved rightly too.
+- **15,776 band edges against a 70-digit normal distribution,** with and without a scale, from
+  billionths to a billion. Each chance was correctly rounded.
+- **1,000 replays against a model,** with windows of up to 600 and of 2^63 - 1. Every line agreed.
+- **Files that change:** both example plans cut off at each byte, and a log that's replaced, emptied,
+  overwritten or added to during a replay. One that's emptied is refused with "it's busy".
+- **Odd input:** a pipe that sends a byte at a time, a non-blocking pipe, closed input and output,
+  30 spellings of a log's line, and sets named `-2s`, `help` or in other scripts.
+- **Long plans:** 1,000 drifts took 23 s, and 20,000 sets took 8 s.
+
+### For the owner to decide
+None of these breaks a rule in SPEC.md, README.md or NOTES.md, and the five above are still open.
+Items 1 to 3 use the bands of examples/peas.plan, with `healthy: mean 400 spread 2` and
+`drift light: mean 398 spread 2`. Each rule is there for both sides, and just its low side is shown.
+The times are on four cores, with one other job running.
+1. **A set of ordinary rules can take far longer than README.md's six minutes.**
+   `3 of 10 in low3 low2`, `4 of 5 in low3 low2 low1` and `8 in a row in low3 low2 low1 low0` have
+   31,009 histories, and took 26 minutes. The answer was right, and NOTES.md accepts minutes for the
+   sake of exactness. But my model got the same 134.50 and 10.79 in 4 s, and after the one warning
+   there's no sign of progress. Is that wait wanted, even without `--exact`?
+2. **A set can take over a minute with no warning.** `2 of 10 in low3` and `6 of 8 in low3 low2 low1`
+   have 9,547 histories, and took 93 s in silence. Should the warning begin sooner?
+3. **A set can be refused though its merged chain is small.** Add `3 of 7 in low3 low2`,
+   `4 of 10 in low3 low2`, and `10 of 11` and `12 of 14` below 400 to the rules of `everything`. The
+   whole plan is refused for having over 50,000 histories. By my model, the set's 130,495 merge to
+   6,087, and sets of that size take seconds. Should the limit count them after they're merged?
+4. **A replay doesn't see cans that are added to a file while it runs.** I added `393` to a log of
+   8 million good cans, 0.3 s into its replay with `everything`. It went on to print "No stop in
+   8,000,000 readings", with exit code 0, and a second replay stopped at that can. That's right for
+   the log as it was at the start. Should README.md say so?
+5. **A far tail's average is printed with more digits than are right,** well before the "hundreds of
+   billions" that README.md calls rough. With `mean 400 spread 2`, one can `below 390` gives
+   3,488,550.58, where the normal distribution gives 3,488,555.79. Below 388 it's 1,013,171,225.94
+   for 1,013,594,691.79. Both are exact for the 12-place chances. Should README.md warn of it?

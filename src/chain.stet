@@ -108,15 +108,18 @@ fn explore(
   row
 }
 
-// Returns the smallest chain that stops on the same readings, by Moore's algorithm. All the states
-// begin in one class, and each round splits those whose rows lead to different classes. Classes are
-// numbered in the order of their first states, so a round that splits nothing changes no number.
+// Returns the smallest chain that stops on the same readings, by Moore's algorithm. Each round puts
+// states in one class if their rows lead to the same classes. Classes are numbered in the order of
+// their first states, so a round that changes no class changes no number.
+//
+// Starting from a single class, `2 of N` would take N rounds. Starting from the right classes, any
+// chain takes one, which confirms them, so the proof needn't trust how they were found.
 pub fn Chain.merged(self) -> Chain {
   claim every rules: [Rule], band_count: Int {
     if describes(@rows, rules, band_count) { describes(result.rows, rules, band_count) }
   }
 
-  var class_of = @rows.map(_ => 0)
+  var class_of = equivalent_states(@rows)
   loop {
     var class_rows = Numbering<Row>(), refined = List<Int>()
     for at, row in @rows {
@@ -143,6 +146,48 @@ pub fn Chain.merged(self) -> Chain {
 
     class_of = refined
   }
+}
+
+// Returns each state's class. Every state begins in its own, and two classes are joined whenever
+// their rows lead to the same classes. That finds all the equivalent states, since rules forget:
+// once their windows have passed, the same readings have led any two states to the same one, or to
+// a stop.
+fn equivalent_states(rows: [Row]) -> List<Int> {
+  var class_of = List.filled_by(rows.size, state => Int(state))
+  var members: List<List<Int>> = class_of.map(state => [state])
+  var waiting = copy class_of, is_waiting = rows.map(_ => true), state_with = Map<Row, Int>()
+  sources = sources_of(rows)
+  while waiting.pop() is some(state) {
+    is_waiting[state] = false
+    twin = state_with.get_or_insert(renumbered(rows[state], class_of), state)
+    var from = class_of[state], to = class_of[twin]
+    if from == to { continue }
+
+    // It's the smaller class that moves, so no state moves more than a few times.
+    if members[from].size > members[to].size { swap(edit from, edit to) }
+    for member in replace(edit members[from], []) {
+      class_of[member] = to
+      members[to].push(member)
+      for source in sources[member] {
+        if not replace(edit is_waiting[source], true) { waiting.push(source) }
+      }
+    }
+  }
+
+  var classes = Numbering<Int>()
+  class_of.map(class => classes.number(class))
+}
+
+// For each state, the states that lead to it.
+fn sources_of(rows: [Row]) -> List<List<Int>> {
+  var sources = rows.map(_ => List<Int>())
+  for state, row in rows {
+    for target in row {
+      if target is some(next) and sources[next].last() != state { sources[next].push(state) }
+    }
+  }
+
+  sources
 }
 
 fn renumbered(row: [Int?], class_of: [Int]) -> Row {

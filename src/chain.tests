@@ -153,3 +153,39 @@ test "no two merged states are equivalent" (drawn: [SmallRule; 3]) {
     for b in 0..a { expect can_tell_apart(chain, a, b) }
   }
 }
+
+// Begins with every state in one class, and splits the classes until their rows agree.
+fn plain_classes(rows: [Row]) -> List<Int> {
+  var class_of = rows.map(_ => 0)
+  loop {
+    var numbers = Map<Row, Int>(), split = List<Int>()
+    for row in rows {
+      count = numbers.size
+      split.push(numbers.get_or_insert(row.map(next => next.map(state => class_of[state])), count))
+    }
+
+    if split == class_of { return split }
+    class_of = split
+  }
+}
+
+// `merged` would put a wrong class right, but slowly.
+test "joining states finds the classes that splitting them does" (drawn: [SmallRule; 4]) {
+  rules = drawn.map(small => small.rule())
+  for count in 1..=4 {
+    rows = whole_chain(rules[..count], 3).rows
+    expect equivalent_states(rows) == plain_classes(rows)
+  }
+}
+
+test "it does for the Western Electric rules too" {
+  rows = whole_chain(western_electric([1, 2, 3, 4]), 8).rows
+  expect equivalent_states(rows) == plain_classes(rows)
+}
+
+test "a chain is merged quickly, however many readings it takes to tell its states apart" {
+  far_apart = Rule { name: "", needed: 2, window: 50_000, bands: [0] }
+  three_of_them = Rule { name: "", needed: 3, window: 50_100, bands: [0] }
+  expect whole_chain([far_apart], 2).merged().rows.size == 50_000
+  expect whole_chain([far_apart, three_of_them], 2).merged() == whole_chain([far_apart], 2)
+}

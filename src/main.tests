@@ -196,6 +196,31 @@ test "compare names the first set that's too wide, and replay still takes it" wi
   })
 }
 
+const low_or_fine = """
+  band low: below 398 healthy 0.1 drifting 50%
+  band fine: heavier healthy 0.9 drifting 50%
+  rule two_low: 2 of 3 in low
+  limit 20
+  """
+
+test "compare takes a set with many histories that merge to a few" with scenarios {
+  with_tool(() => {
+    write_file("plan", "{low_or_fine}\nrule many_low: 14 of 37 in low\nset both: two_low many_low")
+    stdout = """
+      Average readings until a stop. A healthy filler has to average at least 20.
+
+      Set   Histories  Merged  Healthy  Drifting  Limit
+      both    121,393       3    62.63      4.67  met
+
+      Recommended: both
+      It catches the drift in 4.67 readings on average.
+
+      """
+    outcome = run_command("compare plan")
+    expect outcome.exit_code == 0 and outcome.stdout == stdout
+  })
+}
+
 const typed_limits = """
   band low: below 396 healthy 2.3% drifting 16%
   band fine: up to 404 healthy rest drifting rest

@@ -25,6 +25,22 @@ END
 "$PROGRAM" compare described.plan > out
 grep -q '^wide  *4,759  *4,759  *294.28  *18.63  *18.63  *18.63  met$' out
 
+# These four figures come from a separate model that uses floats.
+cat "$peas" - > more.plan <<'END'
+rule a_low:   3 of 7 in low3 low2
+rule a_high:  3 of 7 in high2 high3
+rule b_low:   4 of 10 in low3 low2
+rule b_high:  4 of 10 in high2 high3
+rule c_low:   10 of 11 in low3 low2 low1 low0
+rule c_high:  10 of 11 in high0 high1 high2 high3
+rule d_low:   12 of 14 in low3 low2 low1 low0
+rule d_high:  12 of 14 in high0 high1 high2 high3
+END
+sed -n 's/^set everything:\(.*\)/set more:\1 a_low a_high b_low b_high c_low c_high d_low d_high/p' \
+  "$peas" >> more.plan
+"$PROGRAM" compare more.plan > out
+grep -q '^more  *130,495  *6,087  *75.21  *8.68  missed$' out
+
 awk 'BEGIN {
   print "healthy: mean 500 spread 100"
   for (n = 0; n < 20; n++) print "drift d" n ": mean " 400 + n " spread 100"

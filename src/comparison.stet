@@ -57,6 +57,18 @@ pub spec fn is_comparison_of(comparison: Comparison, plan: Plan) -> Bool {
     and every at, set in plan.sets { is_study_of(comparison.candidates[at], set, plan) }
 }
 
+// The set's chain has been built and merged, and was within the limit each time.
+spec fn is_known_to_fit(set: RuleSet, bands: Int) -> Bool {
+  any chain.build(rules, band_count, _) returned some(histories) {
+    rules == set.rules
+      and band_count == bands
+      and histories.rows.size <= 200_000
+      and any Chain.merged(built) returned merged {
+        built == histories and merged.rows.size <= 50_000
+      }
+  }
+}
+
 // Calls `on_large` with a set's name before solving it, if it has many histories.
 pub fn compare(plan: Plan, on_large: fn(Str)) -> Comparison {
   proved require is_valid(plan)
@@ -74,11 +86,15 @@ pub fn compare(plan: Plan, on_large: fn(Str)) -> Comparison {
       and lasts(result.candidates[best].outlook.healthy, interval, hours)
   }
 
-  // No set is merged or solved until every set is known to be small enough.
+  // No set is solved until every set is known to be within both limits.
   claim before study(_, _, _) {
-    every set in plan.sets {
-      any histories_of(measured, _) returned built { measured == set and built.rows.size <= 50_000 }
-    }
+    every set in plan.sets { is_known_to_fit(set, plan.bands.size) }
+  }
+
+  // A plan is only refused once a chain has been found to be over one of them.
+  claim if fails {
+    (any chain.build(_, _, max_states) returned none { max_states == 200_000 })
+      or any Chain.merged(_) returned merged { merged.rows.size > 50_000 }
   }
 
   // Each chain is dropped here and built again later, so that only one is in memory at a time.

@@ -21,11 +21,12 @@
 8. No set is ever left out of a comparison that's printed.
 9. Each filler's chances add up to exactly 1, and its averages are just those I'd get by typing in
    what `chances` prints.
-10. A plan with typed chances gives the answers that it gave before fillers had a mean and a spread.
-11. A plan that was accepted before there were `every` lines and limits in hours gives the answers
-    that it gave then.
-12. Adding an `every` line to such a plan changes no average, and doesn't change which set is
+10. A plan gives the chances, averages, recommendation and stops that any earlier version gave for
+    it. Warnings and explanations may differ.
+11. Adding an `every` line to a plan changes no average, and doesn't change which set is
     recommended.
+12. No set is solved until every set is known to have at most 200,000 histories, and at most 50,000
+    states after merging. A plan with a larger set is refused within seconds.
 
 ## Other rules
 - Every rule is "at least K of the last N readings are in these bands". Rules about order, such as
@@ -57,8 +58,7 @@
 - Only `healthy`, `drift` and `scale` lines clash with typed chances. In a plan with none of them, a
   band with no chances is refused at its own line.
 - Naming a band twice in a rule, or a rule twice in a set, is refused as a likely slip.
-- The limit of 50,000 histories counts them before they're merged. A plan that's refused for it gets
-  just that message, which names the first such set, and no warning about 10,000.
+- A plan that's refused for a set's size gets just that message, and no warning about another set.
 - `replay` and `chances` need a whole valid plan, even the parts that they don't use.
 - A replay refuses a line that isn't a weight if it comes before the stop, and ignores any after
   the stop.

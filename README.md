@@ -28,9 +28,11 @@ many are left once the equivalent ones are merged.
 The chain grows quickly with a rule's window. The example takes a hundredth of a second, `14 of 17`
 on both sides (4,759 states) takes seconds, and `16 of 20` on both sides (31,007) takes about six
 minutes. So does `2 of 50000`, which has exactly 50,000 histories. A warning is printed for a set
-with 10,000 histories or more. If any set has more than 50,000, as `20 of 40` does, the plan is
-refused before any set is solved, though `replay` and `chances` still take it. No set's averages are
-printed until they're all done.
+with 10,000 histories or more. No set's averages are printed until they're all done.
+
+A set may have at most 200,000 histories, and at most 50,000 states after merging. `20 of 40` is over
+the first limit, and `2 of 60000` the second. Such a plan is refused before any set is solved, and
+the message names the first set that's over either. `replay` and `chances` still take it.
 
 ## Describing fillers by mean and spread
 
@@ -202,7 +204,9 @@ Proved, for any rules, chances and readings:
 - **The scale.** Each band's edge is moved to just the true weight at which the scale's readings
   cross it, such as 394.5 for `below 395` on a scale of whole grams. Working out the bands' chances
   from those weights, the mean and the spread is only tested.
-- **No set is solved** until every set of the plan is known to have at most 50,000 histories.
+- **No set is solved** until every set of the plan is known to have at most 200,000 histories, and
+  at most 50,000 states after merging. A valid plan is only refused for a chain that's over one of
+  those limits.
 - **A replay's readings** are the weights on the log's lines, in order, with their signs and all
   their digits. None is skipped, and a line that isn't a weight, a comment or blank is never passed
   over. A line such as `#N/A` is no comment. Each reading is in the lightest band that admits it.
@@ -233,8 +237,8 @@ Only tested:
 - That adding `every` to a plan changes nothing that `compare` or `chances` prints but the
   recommendation's minutes, and that a refused limit in hours is named by its own line.
 - That merging leaves no two equivalent states, and how a tie between sets is broken.
-- That histories are counted rightly, that only a set with more than 50,000 is refused, that the
-  first such set is named, and that counting them takes little memory.
+- That histories are counted rightly, that the first set over a limit is named, with the right limit,
+  and that finding it takes little time and memory.
 - That a valid plan or log is accepted, and that a plan's other mistakes are refused. The tests
   spoil each word of each kind of line.
 - That rarer line endings, such as a form feed, hide nothing either.

@@ -25,16 +25,19 @@ pub type Comparison {
   pub readonly interval: Interval?,
   pub readonly recommended: Size?,
 }
-  claim every candidate in @candidates { candidate.histories <= 50_000 }
+  claim every candidate in @candidates {
+    candidate.histories <= 200_000 and candidate.states <= 50_000
+  }
   // The recommended set is the best of all those that are listed.
   claim is_best(@recommended, @candidates.map(candidate => candidate.outlook), @limit.in_readings())
 
 // A chain with fewer histories than this is solved in seconds.
 pub const many_histories = 10_000
 
-pub const max_histories = 50_000
+pub const max_histories = 200_000
+pub const max_states = 50_000  // After merging.
 
-pub data TooManyHistories { set_name: Text }
+pub type TooLarge = histories(set_name: Text) | states(set_name: Text)
 
 // The candidate has this set's name, its exact average for each filler, and the drifts' mean.
 pub spec fn is_study_of(candidate: Candidate, set: RuleSet, plan: Plan) -> Bool {
@@ -93,17 +96,19 @@ pub fn compare(plan: Plan, on_large: fn(Str)) -> Comparison {
 
   // A plan is only refused once a chain has been found to be over one of them.
   claim if fails {
-    (any chain.build(_, _, max_states) returned none { max_states == 200_000 })
+    (any chain.build(_, _, most) returned none { most == 200_000 })
       or any Chain.merged(_) returned merged { merged.rows.size > 50_000 }
   }
 
   // Each chain is dropped here and built again later, so that only one is in memory at a time.
-  for set in plan.sets { _ = histories_of(set, plan.bands) }
+  for set in plan.sets { _ = chain_of(set, plan.bands) }
 
   var candidates = List<Candidate>()
   for done, set in plan.sets {
     invariant candidates.size == done and every at, candidate in candidates {
-      is_study_of(candidate, plan.sets[at], plan) and candidate.histories <= max_histories
+      is_study_of(candidate, plan.sets[at], plan)
+        and candidate.histories <= max_histories
+        and candidate.states <= max_states
     }
 
     candidates.push(study(set, plan, () => on_large(set.name)))
@@ -129,21 +134,26 @@ pub fn Comparison.meets_limit(self, candidate: Candidate) -> Bool {
   candidate.outlook.meets_limit(@limit.in_readings())
 }
 
-fn histories_of(set: RuleSet, bands: [Band]) -> Chain {
-  chain.build(set.rules, bands.size, max_histories)
-    else fail TooManyHistories { set_name: set.name }
+// Returns how many histories the set has, and the chain that they merge to.
+fn chain_of(set: RuleSet, bands: [Band]) -> (Size, Chain) {
+  histories =
+    chain.build(set.rules, bands.size, max_histories) else fail TooLarge.histories(set.name)
+  merged = histories.merged()
+  if merged.rows.size > max_states { fail TooLarge.states(set.name) }
+  (histories.rows.size, merged)
 }
 
 fn study(set: RuleSet, plan: Plan, on_large: fn()) -> Candidate {
   proved require is_valid(plan)
 
   claim if succeeds {
-    is_study_of(result, set, plan) and result.histories <= max_histories
+    is_study_of(result, set, plan)
+      and result.histories <= max_histories
+      and result.states <= max_states
   }
 
-  histories = histories_of(set, plan.bands)
-  if histories.rows.size >= many_histories { on_large() }
-  merged = histories.merged()
+  (histories, merged) = chain_of(set, plan.bands)
+  if histories >= many_histories { on_large() }
   (healthy, by_drift) = parallel.both_complete(
     () => average_readings(set.rules, merged, plan.healthy),
     () => parallel.map(plan.drifts, drift => {
@@ -152,11 +162,5 @@ fn study(set: RuleSet, plan: Plan, on_large: fn()) -> Candidate {
   )
 
   outlook = Outlook { healthy, overall: overall_of(by_drift) }
-  Candidate {
-    name: set.name,
-    histories: histories.rows.size,
-    states: merged.rows.size,
-    by_drift,
-    outlook,
-  }
+  Candidate { name: set.name, histories, states: merged.rows.size, by_drift, outlook }
 }

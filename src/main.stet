@@ -56,9 +56,13 @@ fn warn_of_size(set_name: Str) {
   Log.line("filler: {system.unquoted_line(warning)}")
 }
 
-fn too_many_histories(set_name: Str) -> BadInput {
-  count = comparison.max_histories.with_commas()
-  BadInput { message: "set {set_name} has more than {count} histories, so it can't be compared" }
+fn too_large(reason: comparison.TooLarge) -> BadInput {
+  (set_name, limit) = match reason {
+    :histories(name) => (name, "{comparison.max_histories.with_commas()} histories")
+    :states(name) => (name, "{comparison.max_states.with_commas()} states after merging")
+  }
+
+  BadInput { message: "set {set_name} has more than {limit}, so it can't be compared" }
 }
 
 fn compare_sets(plan_file: cli.File, options: Compare) -> Answer {
@@ -75,7 +79,7 @@ fn compare_sets(plan_file: cli.File, options: Compare) -> Answer {
 
   whole_plan = read_plan(plan_file)
   compared = comparison.compare(whole_plan, name => warn_of_size(name)) catch e {
-    fail too_many_histories(e.set_name)
+    fail too_large(e)
   }
 
   var text = report.comparison_text(compared)

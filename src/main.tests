@@ -152,33 +152,7 @@ test "compare warns of a large chain, and still solves it" with scenarios {
 }
 
 fn too_wide(set: Str) -> CommandResult {
-  refused("set {set} has more than 50,000 histories, so it can't be compared")
-}
-
-// In each set, the first rule always fires before long, so few states are left after merging.
-const sets_at_the_limit = """
-  rule any_36: 36 in a row in tiny low fine
-  rule nearly_all_light: 99 of 100 in tiny low
-  rule four_low: 4 of 5 in low
-  rule no_tiny: 3 in a row in low fine
-  set at_limit: any_36 nearly_all_light four_low no_tiny
-
-  rule any_11: 11 in a row in tiny low fine
-  rule mostly_low: 99 of 104 in low
-  rule mostly_light: 99 of 102 in tiny low
-  rule nine_light: 9 in a row in tiny low
-  """
-
-test "compare takes a set with 50,000 histories, and refuses one with 50,001" with scenarios {
-  with_tool(() => {
-    write_file("plan", "{small_plan}\n{sets_at_the_limit}")
-    outcome = run_command("compare plan")
-    expect outcome.exit_code == 0 and outcome.stdout.contains("\nat_limit     50,000 ")
-
-    one_over = "set one_over: any_11 mostly_low mostly_light nine_light"
-    write_file("plan", "{small_plan}\n{sets_at_the_limit}\n{one_over}")
-    expect run_command("compare plan") == too_wide("one_over")
-  })
+  refused("set {set} has more than 200,000 histories, so it can't be compared")
 }
 
 test "compare names the first set that's too wide, and replay still takes it" with scenarios {
@@ -218,6 +192,33 @@ test "compare takes a set with many histories that merge to a few" with scenario
       """
     outcome = run_command("compare plan")
     expect outcome.exit_code == 0 and outcome.stdout == stdout
+  })
+}
+
+fn too_many_states(set: Str) -> CommandResult {
+  refused("set {set} has more than 50,000 states after merging, so it can't be compared")
+}
+
+// `2 of N` has N histories, and none of them merge. Each plan is refused, so no set is solved or
+// warned of, and a set that's passed over is within both limits.
+test "compare names the first set that's over either limit, and histories come first"
+    with scenarios {
+  (first, second, expected) = each(
+    (3, 60_000, too_many_states("second")),
+    (50_000, 50_001, too_many_states("second")),
+    (50_001, 200_001, too_many_states("first")),
+    (200_000, 3, too_many_states("first")),
+    (200_001, 50_001, too_wide("first")),
+  )
+  sets = """
+    rule one: 2 of {first} in low
+    rule other: 2 of {second} in low
+    set first: one
+    set second: other
+    """
+  with_tool(() => {
+    write_file("plan", "{low_or_fine}\n{sets}")
+    expect run_command("compare plan") == expected
   })
 }
 

@@ -62,7 +62,15 @@ code=0
 timeout 20 "$PROGRAM" compare wide.plan > out 2> err || code=$?
 [ "$code" = 2 ]
 [ ! -s out ]
-grep -q 'set too_wide has more than 50,000 histories' err
+grep -q 'set too_wide has more than 200,000 histories' err
+
+# Nor for merging, though it takes 200,000 readings to tell some of these states apart.
+sed 's/20 of 40/2 of 200000/' wide.plan > far.plan
+code=0
+timeout 20 "$PROGRAM" compare far.plan > out 2> err || code=$?
+[ "$code" = 2 ]
+[ ! -s out ]
+grep -q 'set too_wide has more than 50,000 states after merging' err
 
 awk 'BEGIN { for (n = 0; n < 1000000; n++) print (n % 2 ? 399.5 : 400.5); print 393 }' > long.log
 code=0

@@ -700,6 +700,48 @@ test "a replay doesn't round the log's weights to the scale" with scenarios {
   })
 }
 
+const one_out = """
+  healthy: mean 400 spread 2
+  drift light: mean 398 spread 2
+  band tiny: below 395
+  band fine: up to 405
+  band high: heavier
+  rule one_out: 1 in a row in tiny high
+  set limits_only: one_out
+  limit 100
+  """
+
+fn off_scale(log: Str, line: Int, weight: Str, step: Str) -> Text {
+  "filler: {log}, line {line}: {weight} isn't a multiple of the scale's step, {step}, so the plan's "
+    + "averages may not hold for this log\n"
+}
+
+test "a replay warns of a reading that's off the scale, even the one that stops it" with scenarios {
+  with_tool(() => {
+    write_file("plan", "{one_out}\nscale 1")
+    write_file("monday.log", "# Monday\n400.0\n394.6\n")
+    stdout = """
+      Stop at reading 2 (line 3 of the log).
+        one_out fired (1 of 1):
+          reading 2 weighs 394.6 (tiny)
+
+      """
+    stderr = "filler: monday.log, line 3: 394.6 isn't a multiple of the scale's step, 1, so the "
+      + "plan's averages may not hold for this log\n"
+    expect run_command("replay plan limits_only monday.log")
+      == CommandResult { exit_code: 1, stdout, stderr }
+  })
+}
+
+test "it warns just once, and goes on" with scenarios {
+  with_tool(() => {
+    write_file("plan", "{one_out}\nscale 0.2")
+    stderr = off_scale("-", 4, "401.1", "0.2")
+    expect run_command("replay plan limits_only -", input: "400.2\n399.60\n\n401.10\n398.3\n")
+      == CommandResult { stdout: "No stop in 4 readings.\n", stderr }
+  })
+}
+
 test "a mixed plan and a spread of 0 are each refused at their line" with scenarios {
   with_tool(() => {
     write_file("plan", "{typed_limits}\ndrift light: mean 398 spread 2\n")

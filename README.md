@@ -131,6 +131,11 @@ Blank lines and comments are skipped. A line that begins with `#` is a comment o
 tab or the line's end comes next, so a spreadsheet's `#N/A` is refused. After a weight, any `#`
 begins a comment. A log that ends without a single weight is refused.
 
+If the plan has a `scale`, the first reading that isn't an exact multiple of its step gets a warning
+on standard error, as soon as it's read. The replay goes on, with the same output and exit code.
+
+    filler: monday.log, line 3: 394.6 isn't a multiple of the scale's step, 1, so the plan's averages may not hold for this log
+
 The exit code is 0 for a recommendation, a table of chances or a log with no stop, 1 for no
 recommendation or a stop, 2 for bad input, and 3 if the output couldn't be written.
 
@@ -243,6 +248,7 @@ Only tested:
   spoil each word of each kind of line.
 - That rarer line endings, such as a form feed, hide nothing either.
 - Which side of a band's edge a weight falls on, and that a replay ignores the lines after its stop.
+- That a replay warns of the first reading that's off the scale, and of no other.
 - The rest of what's printed: that the table has a row for each set, its cells, the text of each
   number, and the rules and readings that are listed under a stop. So are the command line, writing
   the report and the exit codes.

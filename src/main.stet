@@ -4,6 +4,7 @@ import io
 import system
 import ./bands { Band }
 import ./comparison
+import ./filler { Width }
 import ./log_lines { are_readings_of, read_entry }
 import ./plan { Plan }
 import ./replay { Reading, Replay }
@@ -98,13 +99,20 @@ fn list_chances(plan_file: cli.File) -> Answer {
   Answer { text: report.chances_text(read_plan(plan_file)), is_bad_news: false }
 }
 
+fn warn_of_scale(source: Str, reading: Reading, step: Width) {
+  warning =
+    "{source}, line {reading.line}: {report.weight_text(reading.weight)} isn't a multiple of "
+      + "the scale's step, {report.weight_text(step)}, so the plan's averages may not hold for this log"
+  Log.line("filler: {system.unquoted_line(warning)}")
+}
+
 // The lines of the log that have been read so far.
 spec fn lines_read() -> [List<u8>] {
   io.Reader.read_line.calls.filter_map(call => call.result else none)
 }
 
 // Reads no further than the stop, so the log may be a pipe from a scale that's still weighing.
-fn read_log(log: cli.FileOrDash, bands: [Band], rules: [Rule]) -> Replay {
+fn read_log(log: cli.FileOrDash, bands: [Band], rules: [Rule], scale: Width?) -> Replay {
   claim if succeeds { result.bands == bands and result.rules == rules }
   claim if succeeds { are_readings_of(result.readings, lines_read()) }
   claim if succeeds { not result.readings.is_empty() }
@@ -121,13 +129,22 @@ fn read_log(log: cli.FileOrDash, bands: [Band], rules: [Rule]) -> Replay {
   }
 
   var reader = io.reader_or_stdin(log.path()), replay = Replay(bands, rules), line = 0
+  var has_warned = false
   while not replay.is_stopped() {
     invariant line == lines_read().size and are_readings_of(replay.readings, lines_read())
 
     bytes = reader.read_line() else break
     line += 1
     match read_entry(bytes) {
-      :weight(weight) => replay.add(Reading { line, weight })
+      :weight(weight) => {
+        reading = Reading { line, weight }
+        if scale is some(step) and not has_warned and weight.units % step.units != 0 {
+          warn_of_scale(log.text(), reading, step)
+          has_warned = true
+        }
+
+        replay.add(reading)
+      }
       :blank => {}
       :unreadable =>
         fail bad_line(log.text(), line, "expected one weight, with at most 9 decimal places")
@@ -148,28 +165,29 @@ fn read_log(log: cli.FileOrDash, bands: [Band], rules: [Rule]) -> Replay {
 }
 
 fn replay_log(plan_file: cli.File, set_name: Str, log: cli.FileOrDash) -> Answer {
-  // The log is replayed with the plan's bands and the rules of the set that was named.
-  claim before read_log(source, bands, rules) {
+  // The log is replayed with the plan's bands and scale, and the rules of the set that was named.
+  claim before read_log(source, bands, rules, scale) {
     source == log and any read_plan(file) returned written {
       file == plan_file
         and written.bands == bands
+        and written.scale == scale
         and any set in written.sets { set.name == set_name and set.rules == rules }
     }
   }
 
   claim if succeeds {
-    any read_log(_, _, _) returned replay {
+    any read_log(_, _, _, _) returned replay {
       result.text == report.replay_text(replay) and result.is_bad_news == replay.is_stopped()
     }
   }
 
-  Plan { bands, sets, .. } = read_plan(plan_file)
+  Plan { bands, sets, scale, .. } = read_plan(plan_file)
   set = sets.first_where(set => set.name == set_name) else {
     names = sets.map(set => set.name).join(", ")
     fail BadInput { message: "the plan has no set named {set_name}, only {names}" }
   }
 
-  replay = read_log(log, bands, set.rules)
+  replay = read_log(log, bands, set.rules, scale)
   Answer { text: report.replay_text(replay), is_bad_news: replay.is_stopped() }
 }
 

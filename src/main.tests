@@ -696,7 +696,7 @@ test "a replay doesn't round the log's weights to the scale" with scenarios {
 
       """
     expect run_command("replay plan limits -", input: "400\n395.9\n390\n")
-      == CommandResult { exit_code: 1, stdout }
+      == CommandResult { exit_code: 1, stdout, stderr: off_scale("-", 2, "395.9", "1") }
   })
 }
 

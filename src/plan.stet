@@ -22,6 +22,7 @@ pub data Plan {
   sets: List<RuleSet>,
   limit: Limit,
   interval: Interval?,
+  scale: Width?,
 }
 
 // `line` is none if the mistake is in the plan as a whole.
@@ -345,7 +346,15 @@ fn Draft.finish(self) -> Plan {
   if @sets.is_empty() { fail mistake("there's no `set` of rules") }
   limit = @finished_limit()
   bands = List.filled_by(@tops.size, at => Band { name: @band_names[at], top: @tops[at] })
-  Plan { bands, healthy, drifts, sets: @sets, limit, interval: @interval }
+  Plan {
+    bands,
+    healthy,
+    drifts,
+    sets: @sets,
+    limit,
+    interval: @interval,
+    scale: @description.scale,
+  }
 }
 
 fn Draft.finished_limit(self) -> Limit {

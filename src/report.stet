@@ -1,7 +1,7 @@
 // What the commands print.
 import unicode
 import ./average { Average }
-import ./bands { Chance }
+import ./bands { Chance, Weight }
 import ./comparison { Candidate, Comparison }
 import ./limit { Amount, Limit }
 import ./plan { Drift, Plan }
@@ -115,6 +115,8 @@ pub fn chances_text(plan: Plan) -> Text {
 
 fn chance_text(chance: Chance) -> Text { chance.text().without_trailing_zeros() }
 
+pub fn weight_text(weight: Weight) -> Text { weight.text().without_trailing_zeros() }
+
 pub fn replay_text(replay: Replay) -> Text {
   // "No stop" is an all-clear, which can't be given unless a can was weighed.
   proved require not replay.readings.is_empty()
@@ -136,7 +138,7 @@ pub fn replay_text(replay: Replay) -> Text {
   for rule in replay.fired() {
     text.add("  {rule.name} fired ({rule.needed} of {rule.window}):\n")
     for at in replay.pattern(rule) {
-      weight = replay.readings[at].weight.text().without_trailing_zeros()
+      weight = weight_text(replay.readings[at].weight)
       band = replay.bands[replay.history[at]].name
       text.add("    reading {(at + 1).with_commas()} weighs {weight} ({band})\n")
     }

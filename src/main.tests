@@ -994,6 +994,17 @@ test "a limit in hours with no interval, or shorter than one, is refused at its 
   })
 }
 
+test "a limit with a misspelt unit is refused with the forms for hours" with scenarios {
+  with_tool(() => {
+    write_file("plan", "{three_sets}\nlimit 24 hrs\nevery 5 minutes\n")
+    expect run_command("compare plan") == refused(
+      "plan, line 10: expected `band NAME: …`, `rule NAME: …`, `set NAME: …`, `limit NUMBER`, "
+        + "`limit NUMBER hours`, `every NUMBER minutes`, `healthy: …`, `drift NAME: …` or "
+        + "`scale STEP`"
+    )
+  })
+}
+
 const timed_drifts = """
   limit 7.5 hours
   healthy: mean 400 spread 2

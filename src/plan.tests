@@ -140,6 +140,22 @@ const described_forms: List<Text> = [
   "band NAME : heavier",
 ]
 
+test "the refusal of an unknown line offers every kind of line" {
+  offered = mistake_with("# Peas", "peas").replace("STEP", "NUMBER").replace(":", " :")
+  for form in forms + described_forms {
+    (head, body) = form.replace("COUNT", "NUMBER").cut(':')
+    expect offered.contains(if body is none { "`{head}`" } else { "`{head}: …`" })
+  }
+}
+
+test "however a limit in hours is miswritten, its refusal offers the right form" {
+  start = each("limit ", "limit: ", "Limit ", "limits ", "limit of ", "limit=")
+  unit = each("h", "hr", "hrs", "hour", "hours", "Hours", "hours.", "minutes", "days")
+  line = "{start}24{each("", " ", "-")}{unit}"
+  if line == "limit 24 hours" { return }
+  expect mistake_with("limit 20.5", "{line}\nevery 5 minutes").contains("`limit NUMBER hours`")
+}
+
 // Returns true if one of the samples' words, or of `stray_words`, can stand in this place of a
 // form.
 fn fits(word: Str, place: Str) -> Bool {

@@ -1,9 +1,7 @@
 # Notes
 
 ## Open questions about the spec
-1. Do "the other messages", which print what they did before, include the refusal of an unknown
-   line? They do for now, so its list of forms leaves out `every` and `hours`. A line that begins
-   with `every`, or a limit that ends with `hour`, gets a message of its own.
+None.
 
 ## Rules that must always hold
 1. Replaying a weight log stops at exactly the first reading that completes a pattern. Its readings
@@ -40,6 +38,9 @@
   printed. So 1 hour at 7 minutes is printed as 8.57, and an average of 8.571 misses it.
 - A limit in hours that has no `every`, or is shorter than one interval, is refused at its own line,
   wherever `every` is. That's checked last, so any other mistake in the plan is named first.
+- A refusal that offers a limit in readings also offers `limit NUMBER hours`, as for `limit 24 hrs`
+  and `limit 24h`. A line that begins with `every`, or a limit that ends with `hour`, gets a message
+  of its own.
 - The recommendation's minutes come from the exact Overall, and not from the readings as they're
   printed. So 14/3 readings at 10 minutes are 4.67 readings and 46.67 minutes.
 - If each set that meets the limit has a drift that it never catches, none is recommended.

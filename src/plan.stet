@@ -218,8 +218,9 @@ fn Draft.add_line(edit self, line: Str, line_number: Int) {
     ["drift", name] if body is not none => @description.add_drift(name, words)
     ["scale", step] if body is none => @description.set_scale(step)
     else => fail mistake(
-      "expected `band NAME: …`, `rule NAME: …`, `set NAME: …`, `limit NUMBER`, `healthy: …`, "
-        + "`drift NAME: …` or `scale STEP`"
+      "expected `band NAME: …`, `rule NAME: …`, `set NAME: …`, `limit NUMBER`, "
+        + "`limit NUMBER hours`, `every NUMBER minutes`, `healthy: …`, `drift NAME: …` or "
+        + "`scale STEP`"
     )
   }
 
@@ -301,7 +302,8 @@ fn Draft.add_set(edit self, name: Str, rule_names: [Str]) {
 fn Draft.set_limit(edit self, number: Str) {
   @check_no_limit()
   count = read_readings(number) else fail mistake(
-    "{number} isn't a limit: write an average number of readings, from 1 to 9 billion"
+    "{number} isn't a limit: write an average number of readings, from 1 to 9 billion, or "
+      + "`limit NUMBER hours`"
   )
 
   @limit = :readings(count)

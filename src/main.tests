@@ -1051,3 +1051,59 @@ test "a replay says nothing of time" with scenarios {
       == CommandResult { exit_code: 1, stdout }
   })
 }
+
+const six_percent = """
+  band low: below 398 healthy 0.06 drifting 50%
+  band fine: heavier healthy 0.94 drifting 50%
+  rule one_low: 1 in a row in low
+  rule two_low: 2 of 2 in low
+  set single: one_low
+  """
+
+test "a set that misses a limit that's printed as its own average is explained" with scenarios {
+  with_tool(() => {
+    write_file(
+      "plan",
+      "{six_percent}\nset pairs: two_low\nset either: one_low two_low\nlimit 16.67",
+    )
+    stdout = """
+      Average readings until a stop. A healthy filler has to average at least 16.67.
+
+      Set     Histories  Merged  Healthy  Drifting  Limit
+      single          1       1    16.67      2.00  missed
+      pairs           2       2   294.44      6.00  met
+      either          1       1    16.67      2.00  missed
+
+      single is just under the limit, though rounding hides it.
+      either is just under the limit, though rounding hides it.
+
+      Recommended: pairs
+      It catches the drift in 6.00 readings on average.
+
+      """
+    expect run_command("compare plan") == CommandResult { stdout }
+  })
+}
+
+test "so is one that misses a limit in hours, where no set is recommended" with scenarios {
+  text = six_percent.replace("0.06", "0.03").replace("0.94", "0.97")
+  with_tool(() => {
+    write_file("plan", "{text}\nlimit 2.7778 hours\nevery 5 minutes")
+    stdout = """
+      Average readings until a stop. A healthy filler has to average at least 33.33 (2.7778 hours).
+
+      Set     Histories  Merged  Healthy  Drifting  Limit
+      single          1       1    33.33      2.00  missed
+
+      single is just under the limit, though rounding hides it.
+
+      No set is recommended: none meets the false alarm limit.
+
+      Exact averages:
+      single healthy 100/3
+      single drifting 2
+
+      """
+    expect run_command("compare plan --exact") == CommandResult { exit_code: 1, stdout }
+  })
+}

@@ -90,3 +90,45 @@ test "a chance is printed in full, with no trailing zeros" (chance: Chance) {
   expect Proportion.read(text) == chance
   expect text is "0" | "1" or (text.starts_with("0.") and not text.ends_with("0"))
 }
+
+fn printed_amount(word: Str) -> Amount {
+  Amount.read(word.trim_suffix(".").replace(",", "")) else panic("it's a number")
+}
+
+// Reads the report as its user would, and returns the lines that have to follow its table.
+fn explanations_for(lines: [Str], set_count: Size) -> List<Text> {
+  limit = printed_amount(lines[0].words().list()[13])
+  lines[3..3 + set_count].filter_map(row => {
+    [name, _, _, healthy, _, "missed"] = row.words().list() else return none
+    if printed_amount(healthy) < limit { return none }
+    "{name} is just under the limit, though rounding hides it."
+  })
+}
+
+// An average of 2.5 to 40,000 readings, which is within the most hours at any interval.
+type Millionths = Int where 25 <= it <= 400_000
+
+// The sets' averages and the limits are a few thousandths apart, so they round to either side.
+test "a set is explained just when it has missed, and the printed numbers say that it hasn't" (
+  millionths: Millionths,
+  interval: Interval,
+) {
+  chance = Proportion.units(millionths * 1_000_000_000_000)
+  average = Amount.units(1_000_000_000_000_000 / millionths)
+  nearby = Proportion.from_ratio(1_000_000_000, average.units + 3_000_000, :half_up)
+    else panic("it's under 1")
+  text = one_sided
+    .replace("398  healthy 0.01", "398 healthy {chance.text()}")
+    .replace("heavier    healthy 0.02", "heavier healthy {nearby.text()}")
+  for thousandths in -10..=10 {
+    readings = Amount.units((average.units / 1_000_000 + thousandths) * 1_000_000)
+    hours = Amount.units(readings.units * interval / 60)
+    for limit in ["{readings.text()}", "{hours.text()} hours\nevery {interval} minutes"] {
+      comparison = compare(parse(text.replace("limit 50", "limit {limit}")), _ => {})
+      report = comparison_text(comparison)
+      explanations = explanations_for(report.lines(), 2)
+      under_table = if explanations.is_empty() { "" } else { explanations.join("\n") + "\n\n" }
+      expect report.lines()[5..].join("\n") == "\n{under_table}{verdict(comparison)}"
+    }
+  }
+}

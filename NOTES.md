@@ -49,6 +49,9 @@ None.
   one that's listed first.
 - Averages are printed to the nearest hundredth, with a half rounded up. So 199.999 is printed as
   200.00, and still misses a limit of 200.
+- A missed set gets a line of explanation if its printed Healthy is at least the limit's printed
+  readings. A limit in readings is printed in full, so 16.666 is explained under a limit of 16.668,
+  and 16.662 isn't under one of 16.663. The lines are in the table's order.
 - A chance has at most 18 decimal places, and a weight or a limit at most 9. One with more is
   refused, and never rounded. A limit is at least 1, and a weight may be negative.
 - A share has no upper limit, and a mean may be negative.

@@ -25,6 +25,11 @@ Healthy and Drifting are the average readings until a stop, counting the one tha
 them as fractions too. Histories is how many recent histories matter to the rules, and Merged is how
 many are left once the equivalent ones are merged.
 
+A set is held to the limit exactly, so it can miss one that its printed Healthy seems to reach. With
+`limit 225.43`, this is added under the table:
+
+    two_of_three is just under the limit, though rounding hides it.
+
 The chain grows quickly with a rule's window. The example takes a hundredth of a second, `14 of 17`
 on both sides (4,759 states) takes seconds, and `16 of 20` on both sides (31,007) takes about six
 minutes. So does `2 of 50000`, which has exactly 50,000 histories. A warning is printed for a set
@@ -248,6 +253,7 @@ Only tested:
   spoil each word of each kind of line.
 - That rarer line endings, such as a form feed, hide nothing either.
 - Which side of a band's edge a weight falls on, and that a replay ignores the lines after its stop.
+- That a missed set is explained just when its printed Healthy reaches the printed limit.
 - That a replay warns of the first reading that's off the scale, and of no other.
 - The rest of what's printed: that the table has a row for each set, its cells, the text of each
   number, and the rules and readings that are listed under a stop. So are the command line, writing

@@ -46,6 +46,11 @@ fn Fraction.hundredths(self) -> Integer {
     else panic("a denominator isn't zero")
 }
 
+// Returns the number that `rounded_text` prints.
+pub fn Fraction.rounded(self) -> Fraction {
+  Fraction { numerator: @hundredths().magnitude, denominator: Nat.from_u64(100) }
+}
+
 // Returns the number to the nearest hundredth, as in 1,234.50.
 pub fn Fraction.rounded_text(self) -> Text {
   digits = @hundredths().decimal().pad_start(3, '0')

@@ -3,6 +3,7 @@ import unicode
 import ./average { Average }
 import ./bands { Chance, Weight }
 import ./comparison { Candidate, Comparison }
+import ./fraction { Fraction }
 import ./limit { Amount, Limit }
 import ./plan { Drift, Plan }
 import ./replay { Replay }
@@ -49,7 +50,29 @@ pub fn comparison_text(comparison: Comparison) -> Text {
   grid =
     unicode.format_table(rows, [:left, :right, :right] + headings.map(_ => unicode.Align.right))
   "Average readings until a stop. A healthy filler has to average at least {limit}.\n\n"
-    + "{grid}\n{verdict(comparison)}\n"
+    + "{grid}{hidden_misses_text(comparison)}\n{verdict(comparison)}\n"
+}
+
+// Returns a paragraph on the sets whose rows look as if they met the limit, or nothing.
+fn hidden_misses_text(comparison: Comparison) -> Text {
+  lines = comparison.candidates
+    .filter(candidate => is_hidden_miss(comparison, candidate))
+    .map(candidate => "{candidate.name} is just under the limit, though rounding hides it.\n")
+  if lines.is_empty() { "" } else { "\n" + lines.join("") }
+}
+
+fn is_hidden_miss(comparison: Comparison, candidate: Candidate) -> Bool {
+  :finite(healthy) = candidate.outlook.healthy else return false
+  not comparison.meets_limit(candidate)
+    and not healthy.rounded().is_less_than(printed_readings(comparison.limit))
+}
+
+// Returns the number of readings that `limit_text` prints.
+fn printed_readings(limit: Limit) -> Fraction {
+  match limit {
+    :readings(_) => limit.in_readings()
+    :hours(_, _) => limit.in_readings().rounded()
+  }
 }
 
 fn limit_text(limit: Limit) -> Text {

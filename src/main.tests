@@ -132,7 +132,35 @@ test "compare says why no set is recommended" with scenarios {
   })
 }
 
-test "compare warns of a large chain, and still solves it" with scenarios {
+fn long_wait(set: Str) -> Text {
+  "filler: set {set} has 2,000 states or more after merging, so it may need much time and memory\n"
+}
+
+test "compare warns of a large merged chain, and still solves it" with scenarios {
+  with_tool(() => {
+    large = """
+      band low: below 398 healthy 0.001 drifting 50%
+      band fine: heavier healthy 0.999 drifting 50%
+      rule far_apart: 2 of 2000 in low
+      set wide: far_apart
+      limit 200
+      """
+    write_file("plan", large)
+    stdout = """
+      Average readings until a stop. A healthy filler has to average at least 200.
+
+      Set   Histories  Merged   Healthy  Drifting  Limit
+      wide      2,000   2,000  2,156.52      4.00  met
+
+      Recommended: wide
+      It catches the drift in 4.00 readings on average.
+
+      """
+    expect run_command("compare plan") == CommandResult { stdout, stderr: long_wait("wide") }
+  })
+}
+
+test "compare doesn't warn of many histories that merge to a few" with scenarios {
   with_tool(() => {
     // The first rule always fires on reading 14, so nothing that the second remembers matters.
     large = """
@@ -146,8 +174,7 @@ test "compare warns of a large chain, and still solves it" with scenarios {
     write_file("plan", large)
     outcome = run_command("compare plan")
     expect outcome.stdout.contains("wide     16,383      14    14.00     14.00  met\n")
-    expect outcome.stderr
-      == "filler: set wide has 10,000 histories or more, so it may need much time and memory\n"
+    expect outcome.stderr.is_empty()
   })
 }
 
@@ -190,8 +217,7 @@ test "compare takes a set with many histories that merge to a few" with scenario
       It catches the drift in 4.67 readings on average.
 
       """
-    outcome = run_command("compare plan")
-    expect outcome.exit_code == 0 and outcome.stdout == stdout
+    expect run_command("compare plan") == CommandResult { stdout }
   })
 }
 
@@ -809,13 +835,14 @@ test "a large set is warned of once, however many drifts there are" with scenari
     large = """
       rule any_14: 14 in a row in low edge gap fine high
       rule half_low: 15 of 30 in low
-      set wide: any_14 half_low
+      rule far_apart: 2 of 2000 in gap
+      set quick: any_14 half_low
+      set wide: far_apart
       """
     write_file("plan", "{whole_grams}\n{large}")
     outcome = run_command("compare plan")
     expect outcome.stdout.contains("16,383      14    14.00  14.00    14.00    14.00  missed\n")
-    expect outcome.stderr
-      == "filler: set wide has 10,000 histories or more, so it may need much time and memory\n"
+    expect outcome.stderr == long_wait("wide")
   })
 }
 

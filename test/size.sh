@@ -50,6 +50,20 @@ awk 'BEGIN {
 "$PROGRAM" chances many.plan > out
 grep -q '^top  *0.000000301896  0.000000001049 ' out
 
+# This set has only 9,547 histories, but takes minutes. The warning has to come before that wait.
+grep -v '^set ' "$peas" > long.plan
+cat >> long.plan <<'END'
+rule a_low:   2 of 10 in low3
+rule a_high:  2 of 10 in high3
+rule b_low:   6 of 8 in low3 low2 low1
+rule b_high:  6 of 8 in high1 high2 high3
+set long: a_low a_high b_low b_high
+END
+code=0
+timeout 5 "$PROGRAM" compare long.plan > out 2> err || code=$?
+[ "$code" = 124 ]
+grep -q 'set long has 2,000 states or more after merging' err
+
 # Solving the set `slow` takes minutes, and the refusal mustn't wait for that.
 cat >> wide.plan <<'END'
 rule slow_low:  16 of 20 in low3 low2 low1 low0

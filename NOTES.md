@@ -44,7 +44,7 @@ None.
 - The recommendation's minutes come from the exact Overall, and not from the readings as they're
   printed. So 14/3 readings at 10 minutes are 4.67 readings and 46.67 minutes.
 - If each set that meets the limit has a drift that it never catches, none is recommended.
-- Averages are exact however wide the window, even where that takes minutes.
+- Averages are exact however wide the window, even where that takes half an hour or more.
 - If sets tie on Overall, the one with the longest healthy average is recommended, and then the
   one that's listed first.
 - Averages are printed to the nearest hundredth, with a half rounded up. So 199.999 is printed as

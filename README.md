@@ -32,8 +32,9 @@ A set is held to the limit exactly, so it can miss one that its printed Healthy 
 
 The chain grows quickly with a rule's window. The example takes a hundredth of a second, `14 of 17`
 on both sides (4,759 states) takes seconds, and `16 of 20` on both sides (31,007) takes about six
-minutes. So does `2 of 50000`, which has exactly 50,000 histories. A warning is printed for a set
-with 10,000 histories or more. No set's averages are printed until they're all done.
+minutes. A set that's within the limits below can take half an hour or more. A warning is printed
+before solving each set whose Merged is 2,000 or more. No set's averages are printed until they're
+all done.
 
 A set may have at most 200,000 histories, and at most 50,000 states after merging. `20 of 40` is over
 the first limit, and `2 of 60000` the second. Such a plan is refused before any set is solved, and
@@ -253,6 +254,7 @@ Only tested:
   spoil each word of each kind of line.
 - That rarer line endings, such as a form feed, hide nothing either.
 - Which side of a band's edge a weight falls on, and that a replay ignores the lines after its stop.
+- That the warning of a long wait goes to just the sets that it should, before they're solved.
 - That a missed set is explained just when its printed Healthy reaches the printed limit.
 - That a replay warns of the first reading that's off the scale, and of no other.
 - The rest of what's printed: that the table has a row for each set, its cells, the text of each

@@ -31,8 +31,8 @@ pub type Comparison {
   // The recommended set is the best of all those that are listed.
   claim is_best(@recommended, @candidates.map(candidate => candidate.outlook), @limit.in_readings())
 
-// A chain with fewer histories than this is solved in seconds.
-pub const many_histories = 10_000
+// It's the merged chain that's solved, so its size is what can mean a long wait.
+pub const many_states = 2000
 
 pub const max_histories = 200_000
 pub const max_states = 50_000  // After merging.
@@ -72,7 +72,7 @@ spec fn is_known_to_fit(set: RuleSet, bands: Int) -> Bool {
   }
 }
 
-// Calls `on_large` with a set's name before solving it, if it has many histories.
+// Calls `on_large` with a set's name before solving it, if it has many states after merging.
 pub fn compare(plan: Plan, on_large: fn(Str)) -> Comparison {
   proved require is_valid(plan)
 
@@ -153,7 +153,7 @@ fn study(set: RuleSet, plan: Plan, on_large: fn()) -> Candidate {
   }
 
   (histories, merged) = chain_of(set, plan.bands)
-  if histories >= many_histories { on_large() }
+  if merged.rows.size >= many_states { on_large() }
   (healthy, by_drift) = parallel.both_complete(
     () => average_readings(set.rules, merged, plan.healthy),
     () => parallel.map(plan.drifts, drift => {

@@ -50,10 +50,12 @@ fn read_plan(file: cli.File) -> Plan {
   }
 }
 
-// A chain that's within the limit can take minutes, and the user has to tell that from a hang.
+// A chain that's within the limits can take half an hour, and the user has to tell that from a
+// hang.
 fn warn_of_size(set_name: Str) {
-  count = comparison.many_histories.with_commas()
-  warning = "set {set_name} has {count} histories or more, so it may need much time and memory"
+  count = comparison.many_states.with_commas()
+  warning =
+    "set {set_name} has {count} states or more after merging, so it may need much time and memory"
   Log.line("filler: {system.unquoted_line(warning)}")
 }
 

@@ -66,8 +66,8 @@ None.
 - `replay` and `chances` need a whole valid plan, even the parts that they don't use.
 - A replay refuses a line that isn't a weight if it comes before the stop, and ignores any after
   the stop.
-- The warning about a reading that's off the scale names its line as a refusal does, so standard input
-  is `-`, and line 1000 has no comma. It's still given if a later line is refused.
+- The warning about a reading that's off the scale names its line as a refusal does, so standard
+  input is `-`, and line 1000 has no comma. It's still given if a later line is refused.
 - A log's last line is a whole weight even with no line ending, since editors save files that way.
 - A log whose lines end with CR alone is refused. On a pipe, that's only once the pipe closes.
 - A stray CR or form feed before a log line's `#` is like a space, so `#N/A` is still refused.

@@ -36,9 +36,10 @@ minutes. A set that's within the limits below can take half an hour or more. A w
 before solving each set whose Merged is 2,000 or more. No set's averages are printed until they're
 all done.
 
-A set may have at most 200,000 histories, and at most 50,000 states after merging. `20 of 40` is over
-the first limit, and `2 of 60000` the second. Such a plan is refused before any set is solved, and
-the message names the first set that's over either. `replay` and `chances` still take it.
+A set may have at most 200,000 histories, and at most 50,000 states after merging. `20 of 40` is
+over the first limit, and `2 of 60000` the second. Such a plan is refused before any set is solved,
+and the message names the first set that's over either, with its histories if it's over both.
+`replay` and `chances` still take it.
 
 ## Describing fillers by mean and spread
 
@@ -216,8 +217,7 @@ Proved, for any rules, chances and readings:
   cross it, such as 394.5 for `below 395` on a scale of whole grams. Working out the bands' chances
   from those weights, the mean and the spread is only tested.
 - **No set is solved** until every set of the plan is known to have at most 200,000 histories, and
-  at most 50,000 states after merging. A valid plan is only refused for a chain that's over one of
-  those limits.
+  at most 50,000 states after merging.
 - **A replay's readings** are the weights on the log's lines, in order, with their signs and all
   their digits. None is skipped, and a line that isn't a weight, a comment or blank is never passed
   over. A line such as `#N/A` is no comment. Each reading is in the lightest band that admits it.
@@ -248,8 +248,8 @@ Only tested:
 - That adding `every` to a plan changes nothing that `compare` or `chances` prints but the
   recommendation's minutes, and that a refused limit in hours is named by its own line.
 - That merging leaves no two equivalent states, and how a tie between sets is broken.
-- That histories are counted rightly, that the first set over a limit is named, with the right limit,
-  and that finding it takes little time and memory.
+- That histories are counted rightly, that only a set that's over a limit is refused, that the first
+  such set is named, with the right limit, and that finding it takes little time and memory.
 - That a valid plan or log is accepted, and that a plan's other mistakes are refused. The tests
   spoil each word of each kind of line.
 - That rarer line endings, such as a form feed, hide nothing either.

@@ -1134,3 +1134,109 @@ test "so is one that misses a limit in hours, where no set is recommended" with 
     expect run_command("compare plan --exact") == CommandResult { exit_code: 1, stdout }
   })
 }
+
+test "a set that never stops a healthy filler meets the limit, and the first of a tie is recommended"
+    with scenarios {
+  text = """
+    band low: below 396 healthy 1% drifting 25%
+    band fine: up to 404 healthy rest drifting rest
+    band high: heavier healthy 0 drifting 25%
+    rule under: 1 of 1 in low
+    rule over: 1 of 1 in high
+    set lows: under
+    set highs: over
+    set highs_too: over
+    limit 100
+    """
+  with_tool(() => {
+    write_file("plan", text)
+    stdout = """
+      Average readings until a stop. A healthy filler has to average at least 100.
+
+      Set        Histories  Merged  Healthy  Drifting  Limit
+      lows               1       1   100.00      4.00  met
+      highs              1       1    never      4.00  met
+      highs_too          1       1    never      4.00  met
+
+      Recommended: highs
+      It catches the drift in 4.00 readings on average.
+
+      Exact averages:
+      lows healthy 100
+      lows drifting 4
+      highs healthy never
+      highs drifting 4
+      highs_too healthy never
+      highs_too drifting 4
+
+      """
+    expect run_command("compare plan --exact") == CommandResult { stdout }
+  })
+}
+
+test "no set is recommended if the only one that catches the drift misses the limit"
+    with scenarios {
+  text = """
+    band low: below 396 healthy 4% drifting 50%
+    band fine: up to 404 healthy rest drifting rest
+    band high: heavier healthy 0.5% drifting 0
+    rule under: 1 of 1 in low
+    rule over: 1 of 1 in high
+    set lows: under
+    set highs: over
+    limit 100
+    """
+  with_tool(() => {
+    write_file("plan", text)
+    stdout = """
+      Average readings until a stop. A healthy filler has to average at least 100.
+
+      Set    Histories  Merged  Healthy  Drifting  Limit
+      lows           1       1    25.00      2.00  missed
+      highs          1       1   200.00     never  met
+
+      No set is recommended: those that meet the false alarm limit never catch the drift.
+
+      """
+    expect run_command("compare plan") == CommandResult { exit_code: 1, stdout }
+  })
+}
+
+test "a weight may have an exponent, and zeros past its ninth place" with scenarios {
+  with_tool(() => {
+    write_file("log", "# Monday\r\n398\r\n395.500000000000\r\n\r\n400\r\n3.89E+02\r\n380\r\n")
+    stdout = """
+      Stop at reading 4 (line 6 of the log).
+        one_tiny fired (1 of 1):
+          reading 4 weighs 389 (tiny)
+        two_low fired (2 of 3):
+          reading 2 weighs 395.5 (low)
+          reading 4 weighs 389 (tiny)
+
+      """
+    expect run_command("replay plan both log") == CommandResult { exit_code: 1, stdout }
+  })
+}
+
+test "a negative weight is held to the scale's step too" with scenarios {
+  with_tool(() => {
+    write_file("plan", one_out.replace("below 395", "below -4") + "\nscale 0.5")
+    stderr = off_scale("-", 3, "-0.25", "0.5")
+      + "filler: -, line 5: expected one weight, with at most 9 decimal places\n"
+    expect run_command("replay plan limits_only -", input: "-4\n-1.5\n-0.25\n0.1\n1,5\n")
+      == CommandResult { exit_code: 2, stderr }
+  })
+}
+
+test "chances that don't add up, and a band that lacks them, are each refused" with scenarios {
+  with_tool(() => {
+    write_file("plan", small_plan.replace("healthy rest", "healthy 79.9%"))
+    expect run_command("compare plan") == refused(
+      "plan: the healthy chances add up to 0.999 and not 1. If that's from rounding, write `rest` "
+        + "for the largest"
+    )
+    write_file("plan", "band least: below 380\n{small_plan}")
+    expect run_command("chances plan")
+      == refused("plan, line 1: a band ends with `healthy CHANCE drifting CHANCE`, as on line 2")
+  })
+}

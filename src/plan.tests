@@ -357,6 +357,14 @@ test "typed chances and a healthy, drift or scale line are refused where they fi
   expect described_with("402", "402 healthy 1 drifting 1").starts_with("6: typed chances")
 }
 
+test "a line's own mistake is named before its clash with the other kind of filler" {
+  expect mistake_with("limit 20.5", "scale 0") == "9: a scale has to be above 0, and 0 isn't"
+  expect mistake_with("limit 20.5", "drift overall:") == "9: a drift can't be named overall"
+  expect mistake_with("limit 20.5", "healthy: mean 400").starts_with("9: a healthy filler is")
+  expect described_with("402", "402 healthy 1 drifting 2").starts_with("6: 2 isn't a chance")
+  expect described_with("402", "402 healthy 1").starts_with("6: a band ends with")
+}
+
 test "a band needs chances, unless the fillers are described" {
   ending = "a band ends with `healthy CHANCE drifting CHANCE`"
   expect mistake_with("398.5", "398.5 #") == "2: {ending}, as on line 3"

@@ -1,13 +1,13 @@
 // What the lines of a weight log mean.
 import ./bands { Weight }
-import ./plan
+import ./lines { has_inner_cr, is_run_together, without_comment }
 import ./replay { Reading }
 
 pub type Entry = weight(Weight) | blank | unreadable | unspaced_comment | run_together
 
 // A line holds one weight or nothing, with any spaces around it and any comment after it.
 pub spec fn entry_on(line: [u8]) -> Entry {
-  if plan.is_run_together(line) { return :run_together }
+  if is_run_together(line) { return :run_together }
   if is_blank_or_comment(line) { return :blank }
   if line.trim_start().starts_with("#") { return :unspaced_comment }
   written = line.utf8_lossy().cut('#').0.trim()
@@ -48,16 +48,16 @@ pub fn read_entry(line: [u8]) -> Entry {
   claim if result is :blank { is_blank_or_comment(line) }
 
   // No weight is lost in a comment on the line above it.
-  claim if result is :weight(_) | :blank { not plan.has_inner_cr(line) }
+  claim if result is :weight(_) | :blank { not has_inner_cr(line) }
 
-  if plan.is_run_together(line) { return :run_together }
+  if is_run_together(line) { return :run_together }
   match line.trim_start() {
     // A CR that's inside the line was refused above, so this one is part of its ending.
     [] | ['#'] | ['#', ' ' | '\t' | '\r', ..] => :blank
     ['#', ..] => :unspaced_comment
     else => {
       text = line.utf8_lossy()
-      weight = Weight.read(plan.without_comment(text)) else return :unreadable
+      weight = Weight.read(without_comment(text)) else return :unreadable
       :weight(weight)
     }
   }

@@ -5,6 +5,7 @@ import system
 import ./bands { Band }
 import ./comparison
 import ./filler { Width }
+import ./lines { run_together_message }
 import ./log_lines { are_readings_of, read_entry }
 import ./plan { Plan }
 import ./replay { Reading, Replay }
@@ -155,7 +156,7 @@ fn read_log(log: cli.FileOrDash, bands: [Band], rules: [Rule], scale: Width?) ->
         line,
         "expected one weight, and a comment needs a space after `#`",
       )
-      :run_together => fail bad_line(log.text(), line, plan.run_together_message)
+      :run_together => fail bad_line(log.text(), line, run_together_message)
     }
   }
 

@@ -1,4 +1,4 @@
-import ./plan { parse }
+import ./parser { parse }
 
 // Sets on each side of the warning's edge, with few histories or many.
 table Sized    | rules: Str          | histories: Int | states: Int {

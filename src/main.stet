@@ -7,6 +7,7 @@ import ./comparison
 import ./filler { Width }
 import ./lines { run_together_message }
 import ./log_lines { are_readings_of, read_entry }
+import ./parser
 import ./plan { Plan }
 import ./replay { Reading, Replay }
 import ./report
@@ -41,11 +42,11 @@ fn read_plan(file: cli.File) -> Plan {
   claim if succeeds {
     any io.read_text(path, _) returned text {
       identical(path, file.path())
-        and any plan.parse(source) returned parsed { source == text and parsed == result }
+        and any parser.parse(source) returned parsed { source == text and parsed == result }
     }
   }
 
-  plan.parse(io.read_text(file.path())) catch plan.Mistake(mistake) {
+  parser.parse(io.read_text(file.path())) catch plan.Mistake(mistake) {
     if mistake.line is some(line) { fail bad_line(file.text(), line, mistake.message) }
     fail BadInput { message: "{file.text()}: {mistake.message}" }
   }

@@ -2,7 +2,8 @@ import big { Nat }
 import ./bands { Proportion }
 import ./comparison { compare }
 import ./fraction { Fraction }
-import ./plan { Plan, parse }
+import ./parser { parse }
+import ./plan { Plan }
 
 // Each set stops on one reading, so its average is 1 over the chance of its band.
 const one_sided = """

@@ -1,11 +1,15 @@
 // Reads a plan from its text, a line at a time. README.md describes the format.
-import big { Integer, Nat }
-import system
-import ./bands { Band, Chance, Proportion, Top, Weight }
+import big { Nat }
+import ./bands { Band, Chance, Proportion, Top }
 import ./filler { Filler, Width }
-import ./limit { Amount, Hours, Limit, Readings }
+import ./limit { Hours, Limit, Readings }
 import ./lines { has_inner_cr, is_run_together, run_together_message, without_comment }
 import ./overall { Share }
+import ./parser/forms { is_band_form, is_drift_form, is_filler_form, is_rule_form, is_well_formed }
+import ./parser/words {
+  check_new_name, look_up, parse_chance, parse_count, parse_hours, parse_interval, parse_readings,
+  parse_share, parse_weight, parse_width,
+}
 import ./plan {
   Drift, Mistake, Plan, RuleSet, are_defined, are_usable, is_rising, is_valid, mistake,
 }
@@ -58,44 +62,6 @@ spec fn Draft.is_consistent(self) -> Bool {
     and is_rising(@tops)
     and are_defined(@rules, @tops.size)
     and are_usable(@sets, @tops.size)
-}
-
-spec fn is_band_form(words: [Str]) -> Bool {
-  words is ["below", _, "healthy", _, "drifting", _]
-    | ["up", "to", _, "healthy", _, "drifting", _]
-    | ["heavier", "healthy", _, "drifting", _]
-    | ["below", _]
-    | ["up", "to", _]
-    | ["heavier"]
-}
-
-spec fn is_filler_form(words: [Str]) -> Bool { words is ["mean", _, "spread", _] }
-
-spec fn is_drift_form(words: [Str]) -> Bool {
-  words is ["mean", _, "spread", _] | ["mean", _, "spread", _, "share", _]
-}
-
-spec fn is_rule_form(words: [Str]) -> Bool {
-  words is [_, "of", _, "in", _, ..] | [_, "in", "a", "row", "in", _, ..]
-}
-
-spec fn is_number_form(words: [Str]) -> Bool {
-  words is ["limit", _] | ["limit", _, "hours"] | ["every", _, "minutes"] | ["scale", _]
-}
-
-// The line is blank, or has all the fixed words of one form, each in its place. There's just one
-// word for each name or number, except in the list that ends a rule or a set.
-spec fn is_well_formed(line: Str) -> Bool {
-  head = line.cut(':').0.words().list()
-  body = line.cut(':').1 else return line.is_empty() or is_number_form(head)
-  match head {
-    ["healthy"] => is_filler_form(body.words().list())
-    ["drift", _] => is_drift_form(body.words().list())
-    ["band", _] => is_band_form(body.words().list())
-    ["rule", _] => is_rule_form(body.words().list())
-    ["set", _] => body.words().list() is [_, ..]
-    else => false
-  }
 }
 
 pub fn parse(text: Str) -> Plan {
@@ -227,22 +193,12 @@ fn Draft.add_set(edit self, name: Str, rule_names: [Str]) {
 
 fn Draft.set_limit(edit self, number: Str) {
   @check_no_limit()
-  count = read_readings(number) else fail mistake(
-    "{number} isn't a limit: write an average number of readings, from 1 to 9 billion, or "
-      + "`limit NUMBER hours`"
-  )
-
-  @limit = :readings(count)
+  @limit = :readings(parse_readings(number))
 }
 
 fn Draft.set_limit_in_hours(edit self, number: Str, line_number: Int) {
   @check_no_limit()
-  hours = read_hours(number) else fail mistake(
-    "{number} isn't a limit in hours, which is above 0 and at most 1000000, with at most 9 decimal "
-      + "places"
-  )
-
-  @limit = :hours(hours, line_number)
+  @limit = :hours(parse_hours(number), line_number)
 }
 
 fn Draft.check_no_limit(self) {
@@ -251,9 +207,7 @@ fn Draft.check_no_limit(self) {
 
 fn Draft.set_interval(edit self, number: Str) {
   if @interval is not none { fail mistake("there's already an `every` line") }
-  @interval = read_interval(number) else fail mistake(
-    "{number} isn't an interval, which is a whole number of minutes from 1 to 1440"
-  )
+  @interval = parse_interval(number)
 }
 
 fn Draft.finish(self) -> Plan {
@@ -416,78 +370,10 @@ proof fn rest_adds_up(cells: [Cell], chances: [Chance], rest: Int) {
 
 fn plain(number: Proportion) -> Text { number.text().without_trailing_zeros() }
 
-fn check_new_name(kind: Str, name: Str, taken: [Text]) {
-  if name.char_list().any(c => c.is_unsafe_to_print()) {
-    fail mistake("a name can't have a control character in it")
-  }
-
-  if taken.any(other => other == name) { fail mistake("there's already a {kind} named {name}") }
-}
-
-// Returns the position of each name among those that are known.
-fn look_up(kind: Str, names: [Str], known: [Text]) -> List<Int> {
-  claim if succeeds {
-    result.size == names.size and names.size > 0 and every at, position in result {
-      0 <= position < known.size and known[position] == names[at]
-    }
-  }
-
-  if names.is_empty() { fail mistake("name at least one {kind}") }
-  var positions = List<Int>()
-  for name in names {
-    at = known.find_where(other => other == name)
-      else fail mistake("no {kind} named {name} is defined above this line")
-    if positions.has(at) { fail mistake("{kind} {name} is listed twice") }
-    positions.push(at)
-  }
-
-  positions
-}
-
-fn parse_weight(word: Str) -> Weight {
-  Weight.read(word) else fail mistake("{word} isn't a weight with at most 9 decimal places")
-}
-
-fn parse_width(kind: Str, word: Str) -> Width {
-  Width.of(parse_weight(word)) else fail mistake("a {kind} has to be above 0, and {word} isn't")
-}
-
 fn parse_filler(mean: Str, spread: Str) -> Filler {
   Filler { mean: parse_weight(mean), spread: parse_width("spread", spread) }
 }
 
-fn parse_share(word: Str) -> Share {
-  if Integer.parse_decimal(word, system.no_limit) is some(share) and share.sign() > 0 {
-    return share.magnitude
-  }
-
-  fail mistake("{word} isn't a share, which is a whole number from 1 up")
-}
-
-fn parse_count(word: Str) -> Int {
-  if word.to_int() is some(count) and count >= 1 { return count }
-  fail mistake("{word} isn't a number of readings, which is a whole number from 1 up")
-}
-
 fn parse_cell(word: Str) -> Cell {
-  if word == "rest" { return :rest }
-  :given(
-    read_chance(word) else fail mistake(
-      "{word} isn't a chance: write 0 to 1 with at most 18 decimal places, 0% to 100%, or `rest`"
-    )
-  )
-}
-
-fn read_readings(word: Str) -> Readings? { Readings.of(try Amount.read(word)) }
-
-fn read_hours(word: Str) -> Hours? { Hours.of(try Amount.read(word)) }
-
-fn read_interval(word: Str) -> Interval? { Interval.of(try word.to_int()) }
-
-// With two places fewer than a Chance, a percentage has the same units.
-type Percent = Decimal(16)
-
-fn read_chance(word: Str) -> Chance? {
-  digits = word.strip_suffix("%") else return Chance.of(try Proportion.read(word))
-  Chance.of(Proportion.units((try Percent.read(digits)).units))
+  if word == "rest" { :rest } else { :given(parse_chance(word)) }
 }

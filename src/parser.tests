@@ -1,3 +1,7 @@
+import ./bands { Weight }
+import ./limit { Amount }
+import ./parser/words { Percent }
+
 const sample = """
   # Peas
   band low:  below 398.5  healthy 10%   drifting 0.5
@@ -117,7 +121,7 @@ test "a word that's out of place, or one too many, isn't guessed at" {
 
 // README.md's forms of a line, in a plan with typed chances. `…` is one or more words of the kind
 // before it.
-const forms: List<Text> = [
+const typed_forms: List<Text> = [
   "band NAME : below NUMBER healthy CHANCE drifting CHANCE",
   "band NAME : up to NUMBER healthy CHANCE drifting CHANCE",
   "band NAME : heavier healthy CHANCE drifting CHANCE",
@@ -142,7 +146,7 @@ const described_forms: List<Text> = [
 
 test "the refusal of an unknown line offers every kind of line" {
   offered = mistake_with("# Peas", "peas").replace("STEP", "NUMBER").replace(":", " :")
-  for form in forms + described_forms {
+  for form in typed_forms + described_forms {
     (head, body) = form.replace("COUNT", "NUMBER").cut(':')
     expect offered.contains(if body is none { "`{head}`" } else { "`{head}: …`" })
   }
@@ -228,15 +232,15 @@ fn check_slips(text: Str, at: Size, allowed: [Text]) {
 }
 
 test "a line with a wrong, missing, extra or misplaced word is refused, unless it's still a line" {
-  check_slips(sample, each(1, 2, 3, 5, 6, 7, 8), forms)
+  check_slips(sample, each(1, 2, 3, 5, 6, 7, 8), typed_forms)
 }
 
 test "so is such a line where the fillers are described" {
-  check_slips(described, each(0..7), described_forms + forms[3..])
+  check_slips(described, each(0..7), described_forms + typed_forms[3..])
 }
 
 test "so is such a line about time" {
-  check_slips("{sample} hours\nevery 5 minutes", each(8, 9), forms)
+  check_slips("{sample} hours\nevery 5 minutes", each(8, 9), typed_forms)
 }
 
 test "a damaged plan is read or refused, with no panic" (position: u16, new_byte: u8?) {

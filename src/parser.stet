@@ -1,41 +1,18 @@
 // Reads a plan from its text, a line at a time. README.md describes the format.
-import big { Nat }
-import ./bands { Band, Chance, Proportion, Top }
-import ./filler { Filler, Width }
+import ./bands { Band, Chance, Top }
 import ./limit { Hours, Limit, Readings }
 import ./lines { has_inner_cr, is_run_together, run_together_message, without_comment }
-import ./overall { Share }
-import ./parser/forms { is_band_form, is_drift_form, is_filler_form, is_rule_form, is_well_formed }
+import ./parser/described { Described }
+import ./parser/forms { is_band_form, is_rule_form, is_well_formed }
+import ./parser/typed { Typed }
 import ./parser/words {
-  check_new_name, look_up, parse_chance, parse_count, parse_hours, parse_interval, parse_readings,
-  parse_share, parse_weight, parse_width,
+  check_new_name, look_up, parse_count, parse_hours, parse_interval, parse_readings, parse_weight,
 }
 import ./plan {
   Drift, Mistake, Plan, RuleSet, are_defined, are_usable, is_rising, is_valid, mistake,
 }
 import ./rules { Rule }
 import ./timing { Interval }
-
-// A chance as it's written, where `rest` is whatever the other bands leave.
-type Cell = given(Chance) | rest
-
-// One filler's chances, for the bands that have been read so far.
-type Column { filler: Text, cells: List<Cell> = [], total: Chance = 0 }
-  claim @total.units == @cells.sum(cell => given_units(cell))
-  claim @cells.count(cell => cell is :rest) <= 1
-
-spec fn given_units(cell: Cell) -> Int {
-  if cell is :given(chance) { chance.units } else { 0 }
-}
-
-data DescribedDrift { name: Text, share: Share, filler: Filler }
-
-// What the `healthy`, `drift` and `scale` lines have said.
-type Description {
-  healthy: Filler? = none,
-  drifts: List<DescribedDrift> = [],
-  scale: Width? = none,
-}
 
 // The `every` line may come later, so hours keep their line until the whole plan has been read.
 type WrittenLimit = readings(Readings) | hours(Hours, line: Int)
@@ -44,11 +21,9 @@ type WrittenLimit = readings(Readings) | hours(Hours, line: Int)
 type Draft {
   band_names: List<Text> = [],
   tops: List<Top> = [],
-  healthy: Column = Column { filler: "healthy" },
-  drifting: Column = Column { filler: "drifting" },
-  first_typed_band: Int? = none,  // The line of the first band with chances.
-  first_bare_band: Int? = none,   // The line of the first band without them.
-  description: Description = Description {},
+  typed: Typed? = none,
+  first_bare_band: Int? = none,  // The line of the first band without chances.
+  described: Described = Described(),
   rules: List<Rule> = [],
   sets: List<RuleSet> = [],
   limit: WrittenLimit? = none,
@@ -57,8 +32,8 @@ type Draft {
 
 spec fn Draft.is_consistent(self) -> Bool {
   @band_names.size == @tops.size
-    and (@first_bare_band is not none or @healthy.cells.size == @tops.size)
-    and @drifting.cells.size == @healthy.cells.size
+    and (@first_bare_band is not none
+      or if @typed is some(typed) { typed.covers(@tops.size) } else { @tops.is_empty() })
     and is_rising(@tops)
     and are_defined(@rules, @tops.size)
     and are_usable(@sets, @tops.size)
@@ -106,9 +81,9 @@ fn Draft.add_line(edit self, line: Str, line_number: Int) {
     ["limit", _, "hour"] => fail mistake("a limit in hours is `limit NUMBER hours`, even for 1")
     ["every", number, "minutes"] if body is none => @set_interval(number)
     ["every", ..] => fail mistake("the time between readings is `every NUMBER minutes`, even for 1")
-    ["healthy"] if body is not none => @description.set_healthy(words)
-    ["drift", name] if body is not none => @description.add_drift(name, words)
-    ["scale", step] if body is none => @description.set_scale(step)
+    ["healthy"] if body is not none => @described.set_healthy(words)
+    ["drift", name] if body is not none => @described.add_drift(name, words)
+    ["scale", step] if body is none => @described.set_scale(step)
     else => fail mistake(
       "expected `band NAME: …`, `rule NAME: …`, `set NAME: …`, `limit NUMBER`, "
         + "`limit NUMBER hours`, `every NUMBER minutes`, `healthy: …`, `drift NAME: …` or "
@@ -116,7 +91,7 @@ fn Draft.add_line(edit self, line: Str, line_number: Int) {
     )
   }
 
-  if @first_typed_band is some(typed) and not @description.is_empty() {
+  if @typed?.first_line is some(typed) and not @described.is_empty() {
     fail mistake(
       "typed chances, as on line {typed}, can't be mixed with `healthy`, `drift` or `scale` lines"
     )
@@ -141,11 +116,10 @@ fn Draft.add_band(edit self, name: Str, words: [Str], line_number: Int) {
 
   match chances {
     ["healthy", healthy, "drifting", drifting] => {
-      @healthy.add(parse_cell(healthy))
-      @drifting.add(parse_cell(drifting))
-      @first_typed_band = @first_typed_band else line_number
+      if @typed is none { @typed = Typed(line_number) }
+      if edit @typed is some(typed) { typed.add_band(healthy, drifting) }
     }
-    [] if @first_typed_band is none => @first_bare_band = @first_bare_band else line_number
+    [] if @typed is none => @first_bare_band = @first_bare_band else line_number
     else => fail mistake(@band_ending_message())
   }
 
@@ -154,7 +128,7 @@ fn Draft.add_band(edit self, name: Str, words: [Str], line_number: Int) {
 }
 
 fn Draft.band_ending_message(self) -> Text {
-  "a band ends with `healthy CHANCE drifting CHANCE`, " + match @first_typed_band {
+  "a band ends with `healthy CHANCE drifting CHANCE`, " + match @typed?.first_line {
     some(typed) => "as on line {typed}"
     none => "unless the plan has `healthy` and `drift` lines"
   }
@@ -219,24 +193,16 @@ fn Draft.finish(self) -> Plan {
     fail mistake("the last band has to be `heavier`, so that every weight has a band")
   }
 
-  (healthy, drifts) = if @description.is_empty() {
+  (healthy, drifts) = if @described.is_empty() {
     @typed_fillers()
   } else {
-    @description.fillers(@tops)
+    @described.fillers(@tops)
   }
 
   if @sets.is_empty() { fail mistake("there's no `set` of rules") }
   limit = @finished_limit()
   bands = List.filled_by(@tops.size, at => Band { name: @band_names[at], top: @tops[at] })
-  Plan {
-    bands,
-    healthy,
-    drifts,
-    sets: @sets,
-    limit,
-    interval: @interval,
-    scale: @description.scale,
-  }
+  Plan { bands, healthy, drifts, sets: @sets, limit, interval: @interval, scale: @described.scale }
 }
 
 fn Draft.finished_limit(self) -> Limit {
@@ -257,123 +223,5 @@ fn Draft.finished_limit(self) -> Limit {
 // Returns the healthy filler's chances, and the one drift.
 fn Draft.typed_fillers(self) -> (List<Chance>, List<Drift>) {
   if @first_bare_band is some(line) { fail Mistake { line, message: @band_ending_message() } }
-  healthy = @healthy.chances()
-  (healthy, [Drift { name: none, share: Nat.from_u64(1), chances: @drifting.chances() }])
-}
-
-fn Description.is_empty(self) -> Bool { @healthy is none and @drifts.is_empty() and @scale is none }
-
-fn Description.set_healthy(edit self, words: [Str]) {
-  claim if succeeds { is_filler_form(words) }
-
-  if @healthy is not none { fail mistake("there's already a `healthy` line") }
-  ["mean", mean, "spread", spread] =
-    words else fail mistake("a healthy filler is `mean WEIGHT spread WEIGHT`")
-  @healthy = parse_filler(mean, spread)
-}
-
-fn Description.add_drift(edit self, name: Str, words: [Str]) {
-  claim if succeeds { is_drift_form(words) }
-
-  check_new_name("drift", name, @drifts.map(drift => drift.name))
-  if name.lower_ascii() is "healthy" | "overall" { fail mistake("a drift can't be named {name}") }
-  (filler, share) = match words {
-    ["mean", mean, "spread", spread] => (parse_filler(mean, spread), Share(Nat.from_u64(1)))
-    ["mean", mean, "spread", spread, "share", count] =>
-      (parse_filler(mean, spread), parse_share(count))
-    else => fail mistake("a drift is `mean WEIGHT spread WEIGHT`, and may end with `share NUMBER`")
-  }
-
-  @drifts.push(DescribedDrift { name, share, filler })
-}
-
-fn Description.set_scale(edit self, step: Str) {
-  if @scale is not none { fail mistake("there's already a scale") }
-  @scale = parse_width("scale", step)
-}
-
-// Returns the healthy filler's chances, and the drifts.
-fn Description.fillers(self, tops: [Top]) -> (List<Chance>, List<Drift>) {
-  proved require tops.last() is some(:open)
-
-  // Each filler's chances come from its own mean and spread, and from the one scale.
-  claim if succeeds {
-    @healthy is some(filler) and result.0 == filler.chances(tops, @scale)
-  }
-
-  claim if succeeds {
-    result.1.size == @drifts.size and every at, drift in @drifts {
-      result.1[at].name == drift.name
-        and result.1[at].share == drift.share
-        and result.1[at].chances == drift.filler.chances(tops, @scale)
-    }
-  }
-
-  healthy = @healthy else fail mistake("there's no `healthy` line")
-  if @drifts.is_empty() { fail mistake("there's no `drift` line") }
-  drifts = @drifts.map(drift => {
-    Drift { name: drift.name, share: drift.share, chances: drift.filler.chances(tops, @scale) }
-  })
-
-  (healthy.chances(tops, @scale), drifts)
-}
-
-fn Column.add(edit self, cell: Cell) {
-  match cell {
-    :given(chance) => {
-      total = @total + chance
-      @total = Chance.of(total)
-        else fail mistake("the {@filler} chances so far add up to {plain(total)}, which is over 1")
-    }
-    :rest => if @cells.has(:rest) { fail mistake("only one {@filler} chance can be `rest`") }
-  }
-
-  @cells.push(cell)
-}
-
-fn Column.chances(self) -> List<Chance> {
-  claim if succeeds { result.size == @cells.size and result.sum() == 1 }
-
-  // No chance that was written is adjusted to make them add up.
-  claim if succeeds {
-    every at, cell in @cells {
-      if cell is :given(chance) { result[at] == chance }
-    }
-  }
-
-  if @total != 1 and not @cells.has(:rest) {
-    fail mistake(
-      "the {@filler} chances add up to {plain(@total)} and not 1. If that's from rounding, write "
-        + "`rest` for the largest"
-    )
-  }
-
-  chances: List<Chance> =
-    @cells.map(cell => if cell is :given(chance) { chance } else { 1 - @total })
-  proof rest_adds_up(@cells, chances, (1 - @total).units)
-  chances
-}
-
-proof fn rest_adds_up(cells: [Cell], chances: [Chance], rest: Int) {
-  require chances.size == cells.size
-  require every at, cell in cells {
-    chances[at].units == if cell is :rest { rest } else { given_units(cell) }
-  }
-
-  claim chances.sum().units
-    == cells.sum(cell => given_units(cell)) + rest * cells.count(cell => cell is :rest)
-
-  if not cells.is_empty() {
-    rest_adds_up(cells[..cells.size - 1], chances[..cells.size - 1], rest)
-  }
-}
-
-fn plain(number: Proportion) -> Text { number.text().without_trailing_zeros() }
-
-fn parse_filler(mean: Str, spread: Str) -> Filler {
-  Filler { mean: parse_weight(mean), spread: parse_width("spread", spread) }
-}
-
-fn parse_cell(word: Str) -> Cell {
-  if word == "rest" { :rest } else { :given(parse_chance(word)) }
+  (@typed else panic("there's a band")).fillers()
 }

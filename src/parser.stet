@@ -1,16 +1,13 @@
 // Reads a plan from its text, a line at a time. README.md describes the format.
-import ./bands { Band, Chance, Top }
+import ./bands { Band, Top }
 import ./limit { Hours, Limit, Readings }
 import ./lines { has_inner_cr, is_run_together, run_together_message, without_comment }
-import ./parser/described { Described }
+import ./parser/fillers { Fillers }
 import ./parser/forms { is_band_form, is_rule_form, is_well_formed }
-import ./parser/typed { Typed }
 import ./parser/words {
   check_new_name, look_up, parse_count, parse_hours, parse_interval, parse_readings, parse_weight,
 }
-import ./plan {
-  Drift, Mistake, Plan, RuleSet, are_defined, are_usable, is_rising, is_valid, mistake,
-}
+import ./plan { Mistake, Plan, RuleSet, are_defined, are_usable, is_rising, is_valid, mistake }
 import ./rules { Rule }
 import ./timing { Interval }
 
@@ -21,9 +18,7 @@ type WrittenLimit = readings(Readings) | hours(Hours, line: Int)
 type Draft {
   band_names: List<Text> = [],
   tops: List<Top> = [],
-  typed: Typed? = none,
-  first_bare_band: Int? = none,  // The line of the first band without chances.
-  described: Described = Described(),
+  fillers: Fillers = Fillers(),
   rules: List<Rule> = [],
   sets: List<RuleSet> = [],
   limit: WrittenLimit? = none,
@@ -32,8 +27,7 @@ type Draft {
 
 spec fn Draft.is_consistent(self) -> Bool {
   @band_names.size == @tops.size
-    and (@first_bare_band is not none
-      or if @typed is some(typed) { typed.covers(@tops.size) } else { @tops.is_empty() })
+    and @fillers.covers(@tops.size)
     and is_rising(@tops)
     and are_defined(@rules, @tops.size)
     and are_usable(@sets, @tops.size)
@@ -81,19 +75,13 @@ fn Draft.add_line(edit self, line: Str, line_number: Int) {
     ["limit", _, "hour"] => fail mistake("a limit in hours is `limit NUMBER hours`, even for 1")
     ["every", number, "minutes"] if body is none => @set_interval(number)
     ["every", ..] => fail mistake("the time between readings is `every NUMBER minutes`, even for 1")
-    ["healthy"] if body is not none => @described.set_healthy(words)
-    ["drift", name] if body is not none => @described.add_drift(name, words)
-    ["scale", step] if body is none => @described.set_scale(step)
+    ["healthy"] if body is not none => @fillers.describe(:healthy(words))
+    ["drift", name] if body is not none => @fillers.describe(:drift(name, words))
+    ["scale", step] if body is none => @fillers.describe(:scale(step))
     else => fail mistake(
       "expected `band NAME: …`, `rule NAME: …`, `set NAME: …`, `limit NUMBER`, "
         + "`limit NUMBER hours`, `every NUMBER minutes`, `healthy: …`, `drift NAME: …` or "
         + "`scale STEP`"
-    )
-  }
-
-  if @typed?.first_line is some(typed) and not @described.is_empty() {
-    fail mistake(
-      "typed chances, as on line {typed}, can't be mixed with `healthy`, `drift` or `scale` lines"
     )
   }
 }
@@ -103,7 +91,7 @@ fn Draft.add_band(edit self, name: Str, words: [Str], line_number: Int) {
   claim if succeeds { is_band_form(words) }
 
   check_new_name("band", name, @band_names)
-  (top, chances) = match words {
+  (top, ending) = match words {
     ["below", edge, ..] => (Top.below(parse_weight(edge)), words[2..])
     ["up", "to", edge, ..] => (Top.up_to(parse_weight(edge)), words[3..])
     ["heavier", ..] => (Top.open, words[1..])
@@ -114,24 +102,9 @@ fn Draft.add_band(edit self, name: Str, words: [Str], line_number: Int) {
     fail mistake("band {name} has to be heavier than the band before it")
   }
 
-  match chances {
-    ["healthy", healthy, "drifting", drifting] => {
-      if @typed is none { @typed = Typed(line_number) }
-      if edit @typed is some(typed) { typed.add_band(healthy, drifting) }
-    }
-    [] if @typed is none => @first_bare_band = @first_bare_band else line_number
-    else => fail mistake(@band_ending_message())
-  }
-
+  @fillers.add_band(ending, line_number)
   @band_names.push(name)
   @tops.push(top)
-}
-
-fn Draft.band_ending_message(self) -> Text {
-  "a band ends with `healthy CHANCE drifting CHANCE`, " + match @typed?.first_line {
-    some(typed) => "as on line {typed}"
-    none => "unless the plan has `healthy` and `drift` lines"
-  }
 }
 
 fn Draft.add_rule(edit self, name: Str, words: [Str]) {
@@ -193,16 +166,11 @@ fn Draft.finish(self) -> Plan {
     fail mistake("the last band has to be `heavier`, so that every weight has a band")
   }
 
-  (healthy, drifts) = if @described.is_empty() {
-    @typed_fillers()
-  } else {
-    @described.fillers(@tops)
-  }
-
+  (healthy, drifts) = @fillers.finish(@tops)
   if @sets.is_empty() { fail mistake("there's no `set` of rules") }
   limit = @finished_limit()
   bands = List.filled_by(@tops.size, at => Band { name: @band_names[at], top: @tops[at] })
-  Plan { bands, healthy, drifts, sets: @sets, limit, interval: @interval, scale: @described.scale }
+  Plan { bands, healthy, drifts, sets: @sets, limit, interval: @interval, scale: @fillers.scale() }
 }
 
 fn Draft.finished_limit(self) -> Limit {
@@ -218,10 +186,4 @@ fn Draft.finished_limit(self) -> Limit {
       }
     }
   }
-}
-
-// Returns the healthy filler's chances, and the one drift.
-fn Draft.typed_fillers(self) -> (List<Chance>, List<Drift>) {
-  if @first_bare_band is some(line) { fail Mistake { line, message: @band_ending_message() } }
-  (@typed else panic("there's a band")).fillers()
 }

@@ -1,8 +1,9 @@
 import big { Nat }
-import ./bands { Weight }
+import ./bands { Chance, Weight }
 import ./filler { Filler, Width }
 import ./limit { Amount }
 import ./parser/words { Percent }
+import ./plan { Drift }
 
 const sample = """
   # Peas
@@ -16,7 +17,7 @@ const sample = """
   limit 20.5
   """
 
-const described_sample = """
+const described = """
   healthy: mean 400 spread 2
   drift light: mean 398 spread 1.5
   drift jam: mean 396 spread 4 share 3
@@ -40,7 +41,7 @@ fn mistake_in(text: Str) -> Text {
 
 fn mistake_with(from: Str, to: Str) -> Text { mistake_in(sample.replace(from, to)) }
 
-fn described_with(from: Str, to: Str) -> Text { mistake_in(described_sample.replace(from, to)) }
+fn described_with(from: Str, to: Str) -> Text { mistake_in(described.replace(from, to)) }
 
 test "reads every kind of line" {
   plan = parse(sample)
@@ -238,7 +239,7 @@ test "a line with a wrong, missing, extra or misplaced word is refused, unless i
 }
 
 test "so is such a line where the fillers are described" {
-  check_slips(described_sample, each(0..7), described_forms + typed_forms[3..])
+  check_slips(described, each(0..7), described_forms + typed_forms[3..])
 }
 
 test "so is such a line about time" {
@@ -246,7 +247,7 @@ test "so is such a line about time" {
 }
 
 test "a damaged plan is read or refused, with no panic" (position: u16, new_byte: u8?) {
-  var bytes = copy each(sample, described_sample).bytes
+  var bytes = copy each(sample, described).bytes
   at = Int(position) % bytes.size
   if new_byte is some(byte) { bytes[at] = byte } else { bytes.truncate(at) }
   plan = parse(bytes.utf8_lossy()) catch _ { return }
@@ -291,7 +292,7 @@ test "a mean, a spread, a scale and a share are each read as they're written" (
 ) {
   // This can be larger than any machine integer.
   count = Nat.from_u64(share).pow(2).add(Nat.from_u64(1))
-  text = described_sample
+  text = described
     .replace(
       "healthy: mean 400 spread 2\n",
       "healthy: mean {healthy.mean} spread {healthy.spread}\n",
@@ -310,18 +311,17 @@ test "a mean, a spread, a scale and a share are each read as they're written" (
 }
 
 test "the healthy, drift and scale lines may come anywhere" {
-  lines = described_sample.lines()
+  lines = described.lines()
   for from in [0, 2, 3] {
     others = lines[..from] + lines[from + 1..]
 
     // The drifts keep their order.
     for to in 2..lines.size {
-      expect parse((others[..to] + [lines[from]] + others[to..]).join("\n"))
-        == parse(described_sample)
+      expect parse((others[..to] + [lines[from]] + others[to..]).join("\n")) == parse(described)
     }
   }
 
-  expect parse((lines[4..] + lines[..4]).join("\n")) == parse(described_sample)
+  expect parse((lines[4..] + lines[..4]).join("\n")) == parse(described)
 }
 
 test "there's one healthy line, at least one drift and at most one scale" {
@@ -376,14 +376,14 @@ test "a band needs chances, unless the fillers are described" {
   ending = "a band ends with `healthy CHANCE drifting CHANCE`"
   expect mistake_with("398.5", "398.5 #") == "2: {ending}, as on line 3"
   expect mistake_with("402", "402 #") == "3: {ending}, as on line 2"
-  expect mistake_in(described_sample.lines()[4..].join("\n"))
+  expect mistake_in(described.lines()[4..].join("\n"))
     == "1: {ending}, unless the plan has `healthy` and `drift` lines"
 }
 
 test "an `every` line may come anywhere in either kind of plan, and changes nothing else" (
   interval: Interval,
 ) {
-  text = each(sample, described_sample)
+  text = each(sample, described)
   plan = parse(text)
   expect plan.interval is none
   lines = text.lines()
@@ -438,7 +438,7 @@ test "hours are never rounded, or out of range" {
 }
 
 test "a limit in hours is refused at its own line, wherever `every` is" {
-  lines = each(sample, described_sample).replace("limit 20.5", "#").lines()
+  lines = each(sample, described).replace("limit 20.5", "#").lines()
   for at in 0..=lines.size {
     limited = lines[..at] + ["limit 0.25 hours"] + lines[at..]
     expect mistake_in(limited.join("\n"))

@@ -7,6 +7,9 @@ import ../plan { Drift, mistake }
 import ./forms { is_drift_form, is_filler_form }
 import ./words { check_new_name, parse_share, parse_weight, parse_width }
 
+// `words` are those after the line's colon.
+pub type DescribingLine = healthy(words: [Str]) | drift(name: Str, words: [Str]) | scale(step: Str)
+
 data DescribedDrift { name: Text, share: Share, filler: Filler }
 
 // What the `healthy`, `drift` and `scale` lines have said.
@@ -18,11 +21,15 @@ pub type Described {
 
 pub fn Described.new() -> Described { Described {} }
 
-pub fn Described.is_empty(self) -> Bool {
-  @healthy is none and @drifts.is_empty() and @scale is none
+pub fn Described.add_line(edit self, line: DescribingLine) {
+  match line {
+    :healthy(words) => @set_healthy(words)
+    :drift(name, words) => @add_drift(name, words)
+    :scale(step) => @set_scale(step)
+  }
 }
 
-pub fn Described.set_healthy(edit self, words: [Str]) {
+fn Described.set_healthy(edit self, words: [Str]) {
   claim if succeeds { is_filler_form(words) }
 
   if @healthy is not none { fail mistake("there's already a `healthy` line") }
@@ -31,7 +38,7 @@ pub fn Described.set_healthy(edit self, words: [Str]) {
   @healthy = parse_filler(mean, spread)
 }
 
-pub fn Described.add_drift(edit self, name: Str, words: [Str]) {
+fn Described.add_drift(edit self, name: Str, words: [Str]) {
   claim if succeeds { is_drift_form(words) }
 
   check_new_name("drift", name, @drifts.map(drift => drift.name))
@@ -46,7 +53,7 @@ pub fn Described.add_drift(edit self, name: Str, words: [Str]) {
   @drifts.push(DescribedDrift { name, share, filler })
 }
 
-pub fn Described.set_scale(edit self, step: Str) {
+fn Described.set_scale(edit self, step: Str) {
   if @scale is not none { fail mistake("there's already a scale") }
   @scale = parse_width("scale", step)
 }

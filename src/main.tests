@@ -1,136 +1,20 @@
-// These tests run the real main on a simulated machine.
+// Runs the real main on a simulated machine. The tests that use it are in commands/, by topic.
 import server/scenarios { CommandResult, becomes_true, run_command, start_command, write_file }
 import ./timing { Interval }
+import ./commands/plans {
+  low_or_fine, one_out, signed_plan, small_plan, three_sets, timed_drifts, two_drifts, typed_limits,
+  whole_grams,
+}
 
-const small_plan = """
-  band tiny: below 390  healthy 0.1   drifting 0.25
-  band low:  below 398  healthy 0.1   drifting 0.25
-  band fine: heavier    healthy rest  drifting rest
-  rule one_tiny: 1 of 1 in tiny
-  rule two_low: 2 of 3 in tiny low
-  set single: one_tiny
-  set both: one_tiny two_low
-  limit 10
-  """
-
-fn with_tool(scene: fn()) {
+pub fn with_tool(scene: fn()) {
   scenarios.run(main, autostart: false, files: [("plan", small_plan)], scene)
 }
 
-fn refused(message: Str) -> CommandResult {
+pub fn refused(message: Str) -> CommandResult {
   CommandResult { exit_code: 2, stderr: "filler: {message}\n" }
 }
 
 fn no_weights(log: Str) -> CommandResult { refused("{log}: the log has no weights") }
-
-// By hand, with t for tiny, l for low and f for fine: `both` averages
-// (1 + l + l f) / (1 - f - l f²), which is 1.18 / 0.136 and 1.375 / 0.4375.
-test "compare prints the averages, and recommends the faster set if it meets the limit"
-    with scenarios {
-  with_tool(() => {
-    stdout = """
-      Average readings until a stop. A healthy filler has to average at least 10.
-
-      Set     Histories  Merged  Healthy  Drifting  Limit
-      single          1       1    10.00      4.00  met
-      both            3       3     8.68      3.14  missed
-
-      Recommended: single
-      It catches the drift in 4.00 readings on average.
-
-      """
-    expect run_command("compare plan") == CommandResult { stdout }
-
-    fractions = """
-
-      Exact averages:
-      single healthy 10
-      single drifting 4
-      both healthy 295/34
-      both drifting 22/7
-
-      """
-    expect run_command("compare plan --exact") == CommandResult { stdout: stdout + fractions }
-
-    // 295/34 is 8.676470588235…
-    write_file("plan", small_plan.replace("limit 10", "limit 8.676470588"))
-    expect run_command("compare plan").stdout.contains("Recommended: both\n")
-    write_file("plan", small_plan.replace("limit 10", "limit 8.676470589"))
-    expect run_command("compare plan").stdout.contains("Recommended: single\n")
-  })
-}
-
-// Rule sets for small_plan's bands. K in a row of a chance p averages 1/p + … + 1/p^K.
-table Known | rule: Str                | states: Int | healthy: Int | drifting: Int {
-  any_light | "1 of 1 in tiny low"     | 1           | 5            | 2
-  any_tiny  | "1 of 1 in tiny"         | 1           | 10           | 4
-  any_low   | "1 of 9 in low"          | 1           | 10           | 4
-  two_light | "2 in a row in tiny low" | 2           | 30           | 6
-  two_tiny  | "2 in a row in tiny"     | 2           | 110          | 20
-}
-
-type KnownSets = List<Known> where 1 <= it.size <= 12
-
-// Checks each row that's printed for a plan with these sets, and the recommendation under them.
-fn check_comparison(sets: [Known], limit: Int) {
-  var text = small_plan.lines()[..3].join("\n") + "\nlimit {limit}\n"
-  for at, set in sets { text.add("rule r{at}: {set.rule}\nset s{at}: r{at}\n") }
-  write_file("plan", text)
-  outcome = run_command("compare plan")
-  lines = outcome.stdout.lines()
-  var best: Int? = none
-  for at, set in sets {
-    verdict = if set.healthy >= limit { "met" } else { "missed" }
-    expect lines[3 + at].words().list().join(" ")
-      == "s{at} {set.states} {set.states} {set.healthy}.00 {set.drifting}.00 {verdict}"
-    is_faster = if best is some(leader) { set.drifting < sets[leader].drifting } else { true }
-    if set.healthy >= limit and is_faster { best = at }
-  }
-
-  expect lines[3 + sets.size..].join("\n") == match best {
-    some(at) =>
-      "\nRecommended: s{at}\nIt catches the drift in {sets[at].drifting}.00 readings on average."
-    none => "\nNo set is recommended: none meets the false alarm limit."
-  }
-
-  expect outcome.exit_code == if best is none { 1 } else { 0 }
-
-  var stdout = outcome.stdout + "\nExact averages:\n"
-  for at, set in sets {
-    stdout.add("s{at} healthy {set.healthy}\ns{at} drifting {set.drifting}\n")
-  }
-
-  expect run_command("compare plan --exact") == CommandResult { ..outcome, stdout }
-}
-
-test "the best set is recommended wherever it's listed" with scenarios {
-  with_tool(
-    () => for position in 0..7 {
-      var sets: List<Known> = [:two_tiny, :any_light, :two_light, :any_light, :two_tiny, :two_light]
-      sets.insert(position, :any_tiny)
-      check_comparison(sets, 10)
-    }
-  )
-}
-
-test "compare prints every set, and recommends the best of them" (sets: KnownSets) with scenarios {
-  with_tool(() => for limit in [5, 6, 10, 11, 110, 111] { check_comparison(sets, limit) })
-}
-
-test "compare says why no set is recommended" with scenarios {
-  with_tool(() => {
-    write_file("plan", small_plan.replace("limit 10", "limit 1000"))
-    strict = run_command("compare plan")
-    expect strict.exit_code == 1
-    expect strict.stdout.ends_with("No set is recommended: none meets the false alarm limit.\n")
-
-    write_file("plan", small_plan.replace("0.25", "0"))
-    blind = run_command("compare plan")
-    expect blind.exit_code == 1
-    expect blind.stdout.contains("10.00     never  met\n")
-    expect blind.stdout.ends_with("never catch the drift.\n")
-  })
-}
 
 fn long_wait(set: Str) -> Text {
   "filler: set {set} has 2,000 states or more after merging, so it may need much time and memory\n"
@@ -197,13 +81,6 @@ test "compare names the first set that's too wide, and replay still takes it" wi
   })
 }
 
-const low_or_fine = """
-  band low: below 398 healthy 0.1 drifting 50%
-  band fine: heavier healthy 0.9 drifting 50%
-  rule two_low: 2 of 3 in low
-  limit 20
-  """
-
 test "compare takes a set with many histories that merge to a few" with scenarios {
   with_tool(() => {
     write_file("plan", "{low_or_fine}\nrule many_low: 14 of 37 in low\nset both: two_low many_low")
@@ -247,15 +124,6 @@ test "compare names the first set that's over either limit, and histories come f
     expect run_command("compare plan") == expected
   })
 }
-
-const typed_limits = """
-  band low: below 396 healthy 2.3% drifting 16%
-  band fine: up to 404 healthy rest drifting rest
-  band high: heavier healthy 0.023 drifting 0
-  rule out: 1 of 1 in low high
-  set limits: out
-  limit 20
-  """
 
 test "chances prints typed chances as plain decimals, and works out `rest`" with scenarios {
   with_tool(() => {
@@ -427,18 +295,6 @@ test "a replay stops at the first reading that completes a pattern" (cans: List<
   })
 }
 
-// Weights that are differences from the target, so that a sign or a last digit decides the band.
-const signed_plan = """
-  band under: below -2  healthy 0.1   drifting 0.5
-  band near:  up to 2   healthy rest  drifting rest
-  band over:  heavier   healthy 0.1   drifting 0
-  rule two_under: 2 of 3 in under
-  rule two_over: 2 in a row in over
-  set first: two_over
-  set either: two_under two_over
-  limit 10
-  """
-
 table LogLineSample | written: Str    | printed: Str   | band: Str {
   negative          | "-3"            | "-3"           | "under"
   just_under        | "-2.000000001"  | "-2.000000001" | "under"
@@ -580,122 +436,6 @@ test "a missing file, an unknown set and a bad plan are each explained" with sce
   })
 }
 
-const two_drifts = """
-  healthy: mean 400 spread 2
-  drift light: mean 398 spread 2
-  drift jam: mean 396 spread 2 share 3
-  band low3: below 394
-  band low2: below 396
-  band low1: below 398
-  band low0: below 400
-  band high0: up to 402
-  band high1: up to 404
-  band high2: up to 406
-  band high3: heavier
-  rule one_out: 1 of 1 in low3 high3
-  rule two_low: 2 of 3 in low3 low2
-  rule two_high: 2 of 3 in high2 high3
-  rule nine_low: 9 in a row in low3 low2 low1 low0
-  rule nine_high: 9 in a row in high0 high1 high2 high3
-  set limits_only: one_out
-  set two_of_three: one_out two_low two_high
-  set long_runs: one_out nine_low nine_high
-  limit 200
-  """
-
-test "compare has a column for each drift, and recommends by Overall" with scenarios {
-  with_tool(() => {
-    write_file("plan", two_drifts)
-    stdout = """
-      Average readings until a stop. A healthy filler has to average at least 200.
-
-      Set           Histories  Merged  Healthy  light   jam  Overall  Limit
-      limits_only           1       1   370.40  43.89  6.30    15.70  met
-      two_of_three          7       7   225.44  20.01  3.65     7.74  met
-      long_runs            17      17   216.70  17.05  5.14     8.12  met
-
-      Recommended: two_of_three
-      It catches the drift in 7.74 readings on average.
-
-      """
-    expect run_command("compare plan") == CommandResult { stdout }
-  })
-}
-
-test "a scale changes the averages, and one drift has no Overall" with scenarios {
-  with_tool(() => {
-    write_file("plan", two_drifts.replace("drift jam: mean 396 spread 2 share 3", "scale 1"))
-    stdout = """
-      Average readings until a stop. A healthy filler has to average at least 200.
-
-      Set           Histories  Merged  Healthy  light  Limit
-      limits_only           1       1   866.51  81.73  met
-      two_of_three          7       7   594.89  38.05  met
-      long_runs            17      17   189.02  28.87  missed
-
-      Recommended: two_of_three
-      It catches the drift in 38.05 readings on average.
-
-      """
-    expect run_command("compare plan") == CommandResult { stdout }
-  })
-}
-
-test "no set is recommended if each that meets the limit misses a drift" with scenarios {
-  with_tool(() => {
-    text = """
-      healthy: mean 400 spread 2
-      drift light: mean 396 spread 2
-      drift stuck_open: mean 420 spread 2
-      band low: below 396
-      band fine: up to 404
-      band high: heavier
-      rule under: 1 of 1 in low
-      rule over: 1 of 1 in high
-      set lows: under
-      set both: under over
-      limit 30
-      """
-    write_file("plan", text)
-    stdout = """
-      Average readings until a stop. A healthy filler has to average at least 30.
-
-      Set   Histories  Merged  Healthy  light  stuck_open  Overall  Limit
-      lows          1       1    43.96   2.00       never    never  met
-      both          1       1    21.98   2.00        1.00     1.50  missed
-
-      No set is recommended: none that meets the false alarm limit catches every drift.
-
-      Exact averages:
-      lows healthy 250000000000/5687532987
-      lows light 2
-      lows stuck_open never
-      lows overall never
-      both healthy 125000000000/5687532987
-      both light 500000000000/250015835621
-      both stuck_open 1
-      both overall 750015835621/500031671242
-
-      """
-    expect run_command("compare plan --exact") == CommandResult { exit_code: 1, stdout }
-  })
-}
-
-const whole_grams = """
-  healthy: mean 400 spread 2
-  drift light: mean 397.5 spread 2
-  drift erratic: mean 400 spread 3.2
-  scale 1
-  band low: below 396
-  band edge: up to 396
-  band gap: below 396.8
-  band fine: up to 404
-  band high: heavier
-  rule out: 1 of 1 in low high
-  set limits: out
-  limit 20
-  """
-
 test "chances has a column for each drift, and allows for the scale" with scenarios {
   with_tool(() => {
     write_file("plan", whole_grams)
@@ -725,17 +465,6 @@ test "a replay doesn't round the log's weights to the scale" with scenarios {
       == CommandResult { exit_code: 1, stdout, stderr: off_scale("-", 2, "395.9", "1") }
   })
 }
-
-const one_out = """
-  healthy: mean 400 spread 2
-  drift light: mean 398 spread 2
-  band tiny: below 395
-  band fine: up to 405
-  band high: heavier
-  rule one_out: 1 in a row in tiny high
-  set limits_only: one_out
-  limit 100
-  """
 
 fn off_scale(log: Str, line: Int, weight: Str, step: Str) -> Text {
   "filler: {log}, line {line}: {weight} isn't a multiple of the scale's step, {step}, so the plan's "
@@ -889,19 +618,6 @@ test "the averages are those from typing in what chances prints" (
   })
 }
 
-// A plan with no limit, whose next line is line 10.
-const three_sets = """
-  band tiny: below 394 healthy 0.2% drifting 25%
-  band low: below 396 healthy 0.8% drifting 25%
-  band fine: heavier healthy rest drifting rest
-  rule one_tiny: 1 of 1 in tiny
-  rule one_low: 1 of 1 in tiny low
-  rule two_low: 2 in a row in tiny low
-  set wide: one_tiny
-  set tight: one_low
-  set pairs: two_low
-  """
-
 test "with `every`, the recommendation gives minutes too" with scenarios {
   with_tool(() => {
     write_file("plan", "every 240 minutes\n{three_sets}\nlimit 600\n")
@@ -1032,20 +748,6 @@ test "a limit with a misspelt unit is refused with the forms for hours" with sce
   })
 }
 
-const timed_drifts = """
-  limit 7.5 hours
-  healthy: mean 400 spread 2
-  drift light: mean 396 spread 2 share 3
-  drift jam: mean 370 spread 2
-  band low: below 396
-  band fine: heavier
-  rule one_low: 1 of 1 in low
-  rule two_low: 2 of 3 in low
-  set single: one_low
-  set double: two_low
-  every 10 minutes
-  """
-
 test "with several drifts, the minutes are Overall's" with scenarios {
   with_tool(() => {
     write_file("plan", timed_drifts)
@@ -1076,129 +778,6 @@ test "a replay says nothing of time" with scenarios {
       """
     expect run_command("replay plan double -", input: "395.5\n401\n394\n400\n")
       == CommandResult { exit_code: 1, stdout }
-  })
-}
-
-const six_percent = """
-  band low: below 398 healthy 0.06 drifting 50%
-  band fine: heavier healthy 0.94 drifting 50%
-  rule one_low: 1 in a row in low
-  rule two_low: 2 of 2 in low
-  set single: one_low
-  """
-
-test "a set that misses a limit that's printed as its own average is explained" with scenarios {
-  with_tool(() => {
-    write_file(
-      "plan",
-      "{six_percent}\nset pairs: two_low\nset either: one_low two_low\nlimit 16.67",
-    )
-    stdout = """
-      Average readings until a stop. A healthy filler has to average at least 16.67.
-
-      Set     Histories  Merged  Healthy  Drifting  Limit
-      single          1       1    16.67      2.00  missed
-      pairs           2       2   294.44      6.00  met
-      either          1       1    16.67      2.00  missed
-
-      single is just under the limit, though rounding hides it.
-      either is just under the limit, though rounding hides it.
-
-      Recommended: pairs
-      It catches the drift in 6.00 readings on average.
-
-      """
-    expect run_command("compare plan") == CommandResult { stdout }
-  })
-}
-
-test "so is one that misses a limit in hours, where no set is recommended" with scenarios {
-  text = six_percent.replace("0.06", "0.03").replace("0.94", "0.97")
-  with_tool(() => {
-    write_file("plan", "{text}\nlimit 2.7778 hours\nevery 5 minutes")
-    stdout = """
-      Average readings until a stop. A healthy filler has to average at least 33.33 (2.7778 hours).
-
-      Set     Histories  Merged  Healthy  Drifting  Limit
-      single          1       1    33.33      2.00  missed
-
-      single is just under the limit, though rounding hides it.
-
-      No set is recommended: none meets the false alarm limit.
-
-      Exact averages:
-      single healthy 100/3
-      single drifting 2
-
-      """
-    expect run_command("compare plan --exact") == CommandResult { exit_code: 1, stdout }
-  })
-}
-
-test "a set that never stops a healthy filler meets the limit, and the first of a tie is recommended"
-    with scenarios {
-  text = """
-    band low: below 396 healthy 1% drifting 25%
-    band fine: up to 404 healthy rest drifting rest
-    band high: heavier healthy 0 drifting 25%
-    rule under: 1 of 1 in low
-    rule over: 1 of 1 in high
-    set lows: under
-    set highs: over
-    set highs_too: over
-    limit 100
-    """
-  with_tool(() => {
-    write_file("plan", text)
-    stdout = """
-      Average readings until a stop. A healthy filler has to average at least 100.
-
-      Set        Histories  Merged  Healthy  Drifting  Limit
-      lows               1       1   100.00      4.00  met
-      highs              1       1    never      4.00  met
-      highs_too          1       1    never      4.00  met
-
-      Recommended: highs
-      It catches the drift in 4.00 readings on average.
-
-      Exact averages:
-      lows healthy 100
-      lows drifting 4
-      highs healthy never
-      highs drifting 4
-      highs_too healthy never
-      highs_too drifting 4
-
-      """
-    expect run_command("compare plan --exact") == CommandResult { stdout }
-  })
-}
-
-test "no set is recommended if the only one that catches the drift misses the limit"
-    with scenarios {
-  text = """
-    band low: below 396 healthy 4% drifting 50%
-    band fine: up to 404 healthy rest drifting rest
-    band high: heavier healthy 0.5% drifting 0
-    rule under: 1 of 1 in low
-    rule over: 1 of 1 in high
-    set lows: under
-    set highs: over
-    limit 100
-    """
-  with_tool(() => {
-    write_file("plan", text)
-    stdout = """
-      Average readings until a stop. A healthy filler has to average at least 100.
-
-      Set    Histories  Merged  Healthy  Drifting  Limit
-      lows           1       1    25.00      2.00  missed
-      highs          1       1   200.00     never  met
-
-      No set is recommended: those that meet the false alarm limit never catch the drift.
-
-      """
-    expect run_command("compare plan") == CommandResult { exit_code: 1, stdout }
   })
 }
 

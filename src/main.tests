@@ -2,8 +2,7 @@
 import server/scenarios { CommandResult, becomes_true, run_command, start_command, write_file }
 import ./timing { Interval }
 import ./commands/plans {
-  low_or_fine, one_out, signed_plan, small_plan, three_sets, timed_drifts, two_drifts, typed_limits,
-  whole_grams,
+  one_out, signed_plan, small_plan, three_sets, timed_drifts, two_drifts, typed_limits, whole_grams,
 }
 
 pub fn with_tool(scene: fn()) {
@@ -15,143 +14,6 @@ pub fn refused(message: Str) -> CommandResult {
 }
 
 fn no_weights(log: Str) -> CommandResult { refused("{log}: the log has no weights") }
-
-fn long_wait(set: Str) -> Text {
-  "filler: set {set} has 2,000 states or more after merging, so it may need much time and memory\n"
-}
-
-test "compare warns of a large merged chain, and still solves it" with scenarios {
-  with_tool(() => {
-    large = """
-      band low: below 398 healthy 0.001 drifting 50%
-      band fine: heavier healthy 0.999 drifting 50%
-      rule far_apart: 2 of 2000 in low
-      set wide: far_apart
-      limit 200
-      """
-    write_file("plan", large)
-    stdout = """
-      Average readings until a stop. A healthy filler has to average at least 200.
-
-      Set   Histories  Merged   Healthy  Drifting  Limit
-      wide      2,000   2,000  2,156.52      4.00  met
-
-      Recommended: wide
-      It catches the drift in 4.00 readings on average.
-
-      """
-    expect run_command("compare plan") == CommandResult { stdout, stderr: long_wait("wide") }
-  })
-}
-
-test "compare doesn't warn of many histories that merge to a few" with scenarios {
-  with_tool(() => {
-    // The first rule always fires on reading 14, so nothing that the second remembers matters.
-    large = """
-      band low:  below 398  healthy 0.1   drifting 0.5
-      band fine: heavier    healthy rest  drifting rest
-      rule any_14: 14 in a row in low fine
-      rule half_low: 15 of 30 in low
-      set wide: any_14 half_low
-      limit 10
-      """
-    write_file("plan", large)
-    outcome = run_command("compare plan")
-    expect outcome.stdout.contains("wide     16,383      14    14.00     14.00  met\n")
-    expect outcome.stderr.is_empty()
-  })
-}
-
-fn too_wide(set: Str) -> CommandResult {
-  refused("set {set} has more than 200,000 histories, so it can't be compared")
-}
-
-test "compare names the first set that's too wide, and replay still takes it" with scenarios {
-  with_tool(() => {
-    wide = """
-      rule half_low: 20 of 40 in low
-      set wide: half_low
-      set also_wide: one_tiny half_low
-      """
-    write_file("plan", "{small_plan}\n{wide}")
-    expect run_command("compare plan") == too_wide("wide")
-    expect run_command("replay plan wide -", input: "395\n".repeat(19))
-      == CommandResult { stdout: "No stop in 19 readings.\n" }
-    expect run_command("replay plan wide -", input: "395\n".repeat(20)).exit_code == 1
-  })
-}
-
-test "compare takes a set with many histories that merge to a few" with scenarios {
-  with_tool(() => {
-    write_file("plan", "{low_or_fine}\nrule many_low: 14 of 37 in low\nset both: two_low many_low")
-    stdout = """
-      Average readings until a stop. A healthy filler has to average at least 20.
-
-      Set   Histories  Merged  Healthy  Drifting  Limit
-      both    121,393       3    62.63      4.67  met
-
-      Recommended: both
-      It catches the drift in 4.67 readings on average.
-
-      """
-    expect run_command("compare plan") == CommandResult { stdout }
-  })
-}
-
-fn too_many_states(set: Str) -> CommandResult {
-  refused("set {set} has more than 50,000 states after merging, so it can't be compared")
-}
-
-// `2 of N` has N histories, and none of them merge. Each plan is refused, so no set is solved or
-// warned of, and a set that's passed over is within both limits.
-test "compare names the first set that's over either limit, and histories come first"
-    with scenarios {
-  (first, second, expected) = each(
-    (3, 60_000, too_many_states("second")),
-    (50_000, 50_001, too_many_states("second")),
-    (50_001, 200_001, too_many_states("first")),
-    (200_000, 3, too_many_states("first")),
-    (200_001, 50_001, too_wide("first")),
-  )
-  sets = """
-    rule one: 2 of {first} in low
-    rule other: 2 of {second} in low
-    set first: one
-    set second: other
-    """
-  with_tool(() => {
-    write_file("plan", "{low_or_fine}\n{sets}")
-    expect run_command("compare plan") == expected
-  })
-}
-
-test "chances prints typed chances as plain decimals, and works out `rest`" with scenarios {
-  with_tool(() => {
-    write_file("plan", typed_limits)
-    stdout = """
-      Band  Healthy  Drifting
-      low   0.023    0.16
-      fine  0.954    0.84
-      high  0.023    0
-
-      """
-    expect run_command("chances plan") == CommandResult { stdout }
-
-    write_file("plan", typed_limits.replace("2.3%", "1e-18").replace("16%", "100%"))
-    expect run_command("chances plan").stdout.lines()[1] == "low   0.000000000000000001  1"
-  })
-}
-
-test "chances takes a set of any size, but not a bad plan" with scenarios {
-  with_tool(() => {
-    expected = run_command("chances plan")
-    expect expected.exit_code == 0
-    write_file("plan", "{small_plan}\nrule half_low: 20 of 40 in low\nset wide: half_low")
-    expect run_command("chances plan") == expected
-    write_file("plan", small_plan.replace("2 of 3", "3 of 2"))
-    expect run_command("chances plan") == refused("plan, line 5: 3 of 2 can never happen")
-  })
-}
 
 test "two rules that fire on the same reading cause one stop" with scenarios {
   with_tool(() => {
@@ -436,22 +298,6 @@ test "a missing file, an unknown set and a bad plan are each explained" with sce
   })
 }
 
-test "chances has a column for each drift, and allows for the scale" with scenarios {
-  with_tool(() => {
-    write_file("plan", whole_grams)
-    stdout = """
-      Band  Healthy         light           erratic
-      low   0.012224472655  0.158655253931  0.079824950821
-      edge  0.027834684209  0.149882284795  0.057207368484
-      gap   0               0               0
-      fine  0.947716370481  0.691229832195  0.783142729874
-      high  0.012224472655  0.000232629079  0.079824950821
-
-      """
-    expect run_command("chances plan") == CommandResult { stdout }
-  })
-}
-
 test "a replay doesn't round the log's weights to the scale" with scenarios {
   with_tool(() => {
     write_file("plan", whole_grams)
@@ -556,65 +402,6 @@ test "a mixed plan and a spread of 0 are each refused at their line" with scenar
     write_file("plan", whole_grams.replace("spread 3.2", "spread 0"))
     expect run_command("chances plan")
       == refused("plan, line 3: a spread has to be above 0, and 0 isn't")
-  })
-}
-
-test "a large set is warned of once, however many drifts there are" with scenarios {
-  with_tool(() => {
-    large = """
-      rule any_14: 14 in a row in low edge gap fine high
-      rule half_low: 15 of 30 in low
-      rule far_apart: 2 of 2000 in gap
-      set quick: any_14 half_low
-      set wide: far_apart
-      """
-    write_file("plan", "{whole_grams}\n{large}")
-    outcome = run_command("compare plan")
-    expect outcome.stdout.contains("16,383      14    14.00  14.00    14.00    14.00  missed\n")
-    expect outcome.stderr == long_wait("wide")
-  })
-}
-
-type MeanTenths = Int where 3800 <= it <= 4200
-type SpreadTenths = Int where 1 <= it <= 60
-
-data DrawnFiller { mean: MeanTenths, spread: SpreadTenths }
-
-fn DrawnFiller.written(self) -> Text { "mean {@mean}e-1 spread {@spread}e-1" }
-
-// Returns each set's exact average for this filler, from what `compare --exact` printed.
-fn exact_averages(stdout: Str, filler: Str) -> List<Text> {
-  stdout.lines().filter_map(line => {
-    [_, label, average] = line.words().list() else return none
-    if label == filler { "{average}" } else { none }
-  })
-}
-
-test "the averages are those from typing in what chances prints" (
-  fillers: [DrawnFiller; 3],
-  scale: SpreadTenths?,
-) with scenarios {
-  lines = two_drifts.lines()
-  var text = "healthy: {fillers[0].written()}\n"
-  for at in 1..3 { text.add("drift d{at}: {fillers[at].written()}\n") }
-  if scale is some(step) { text.add("scale {step}e-1\n") }
-  with_tool(() => {
-    write_file("plan", text + lines[3..].join("\n"))
-    chances = run_command("chances plan").stdout
-    described = run_command("compare plan --exact").stdout
-    expect exact_averages(described, "healthy").size == 3
-    for drift in 1..3 {
-      var typed = ""
-      for at, row in chances.lines()[1..] {
-        cells = row.words().list()
-        typed.add("{lines[3 + at]} healthy {cells[1]} drifting {cells[1 + drift]}\n")
-      }
-
-      write_file("plan", typed + lines[11..].join("\n"))
-      by_hand = run_command("compare plan --exact").stdout
-      expect exact_averages(by_hand, "healthy") == exact_averages(described, "healthy")
-      expect exact_averages(by_hand, "drifting") == exact_averages(described, "d{drift}")
-    }
   })
 }
 

@@ -1,9 +1,6 @@
 // Runs the real main on a simulated machine. The tests that use it are in commands/, by topic.
 import server/scenarios { CommandResult, becomes_true, run_command, start_command, write_file }
-import ./timing { Interval }
-import ./commands/plans {
-  one_out, signed_plan, small_plan, three_sets, timed_drifts, two_drifts, typed_limits, whole_grams,
-}
+import ./commands/plans { one_out, signed_plan, small_plan, whole_grams }
 
 pub fn with_tool(scene: fn()) {
   scenarios.run(main, autostart: false, files: [("plan", small_plan)], scene)
@@ -286,18 +283,6 @@ test "a weight keeps its minus sign" with scenarios {
   })
 }
 
-test "a missing file, an unknown set and a bad plan are each explained" with scenarios {
-  with_tool(() => {
-    expect run_command("replay plan both log") == refused(`"log": no such file or folder`)
-    expect run_command("replay plan all -")
-      == refused("the plan has no set named all, only single, both")
-    write_file("plan", small_plan.replace("2 of 3", "3 of 2"))
-    expect run_command("replay plan both -") == refused("plan, line 5: 3 of 2 can never happen")
-    write_file("plan", small_plan.replace("limit 10", ""))
-    expect run_command("replay plan both -") == refused("plan: there's no false alarm `limit`")
-  })
-}
-
 test "a replay doesn't round the log's weights to the scale" with scenarios {
   with_tool(() => {
     write_file("plan", whole_grams)
@@ -392,182 +377,6 @@ test "the warning doesn't wait for the rest of the log, and outlasts a bad line"
   })
 }
 
-test "a mixed plan and a spread of 0 are each refused at their line" with scenarios {
-  with_tool(() => {
-    write_file("plan", "{typed_limits}\ndrift light: mean 398 spread 2\n")
-    expect run_command("compare plan") == refused(
-      "plan, line 7: typed chances, as on line 1, can't be mixed with `healthy`, `drift` or "
-        + "`scale` lines"
-    )
-    write_file("plan", whole_grams.replace("spread 3.2", "spread 0"))
-    expect run_command("chances plan")
-      == refused("plan, line 3: a spread has to be above 0, and 0 isn't")
-  })
-}
-
-test "with `every`, the recommendation gives minutes too" with scenarios {
-  with_tool(() => {
-    write_file("plan", "every 240 minutes\n{three_sets}\nlimit 600\n")
-    stdout = """
-      Average readings until a stop. A healthy filler has to average at least 600.
-
-      Set    Histories  Merged    Healthy  Drifting  Limit
-      wide           1       1     500.00      4.00  missed
-      tight          1       1     100.00      2.00  missed
-      pairs          2       2  10,100.00      6.00  met
-
-      Recommended: pairs
-      It catches the drift in 6.00 readings (1,440.00 minutes) on average.
-
-      """
-    expect run_command("compare plan") == CommandResult { stdout }
-  })
-}
-
-test "an interval that isn't whole is refused at its line" with scenarios {
-  with_tool(() => {
-    write_file("plan", "{three_sets}\nlimit 200\nevery 2.5 minutes\n")
-    expect run_command("chances plan") == refused(
-      "plan, line 11: 2.5 isn't an interval, which is a whole number of minutes from 1 to 1440"
-    )
-  })
-}
-
-fn without_minutes(outcome: CommandResult) -> CommandResult {
-  (before, some(rest)) = outcome.stdout.cut_text(" readings (") else return outcome
-  (_, some(after)) = rest.cut_text(" minutes)") else return outcome
-  CommandResult { ..outcome, stdout: "{before} readings{after}" }
-}
-
-test "adding `every` changes nothing that's printed but the recommendation's minutes" (
-  interval: Interval,
-  limit: u8,
-) with scenarios {
-  text = each(small_plan, two_drifts).replace("limit ", "limit {Int(limit) + 1} # was ")
-  with_tool(() => {
-    write_file("plan", text)
-    write_file("timed", "{text}\nevery {interval} minutes")
-    expect without_minutes(run_command("compare timed --exact"))
-      == run_command("compare plan --exact")
-    expect run_command("chances timed") == run_command("chances plan")
-  })
-}
-
-test "a limit in hours is turned into readings" with scenarios {
-  with_tool(() => {
-    write_file("plan", "{three_sets}\nevery 5 minutes\nlimit 40 hours\n")
-    stdout = """
-      Average readings until a stop. A healthy filler has to average at least 480.00 (40 hours).
-
-      Set    Histories  Merged    Healthy  Drifting  Limit
-      wide           1       1     500.00      4.00  met
-      tight          1       1     100.00      2.00  missed
-      pairs          2       2  10,100.00      6.00  met
-
-      Recommended: wide
-      It catches the drift in 4.00 readings (20.00 minutes) on average.
-
-      """
-    expect run_command("compare plan") == CommandResult { stdout }
-  })
-}
-
-test "no set is recommended if none runs for enough hours" with scenarios {
-  with_tool(() => {
-    write_file("plan", "{three_sets}\nevery 1 minutes\nlimit 1000.50 hours\n")
-    stdout = """
-      Average readings until a stop. A healthy filler has to average at least 60,030.00 (1,000.5 hours).
-
-      Set    Histories  Merged    Healthy  Drifting  Limit
-      wide           1       1     500.00      4.00  missed
-      tight          1       1     100.00      2.00  missed
-      pairs          2       2  10,100.00      6.00  missed
-
-      No set is recommended: none meets the false alarm limit.
-
-      """
-    expect run_command("compare plan") == CommandResult { exit_code: 1, stdout }
-  })
-}
-
-// The set `wide` averages 500 readings, which are 50 hours at 6 minutes and 41 2/3 hours at 5.
-test "a limit in hours isn't rounded to be compared" with scenarios {
-  (interval, met, missed) = each((6, "50", "50.000000001"), (5, "41.666666666", "41.666666667"))
-  with_tool(
-    () => for (hours, best) in [(met, "wide"), (missed, "pairs")] {
-      write_file("plan", "{three_sets}\nevery {interval} minutes\nlimit {hours} hours\n")
-      stdout = run_command("compare plan").stdout
-      expect stdout.contains(" at least 500.00 ({hours} hours).\n")
-      expect stdout.contains("Recommended: {best}\n")
-    }
-  )
-}
-
-// With a chance of 0.07, `single` averages 100/7 readings, which are 5 hours at 21 minutes.
-test "an average that's exactly the limit meets it, even if neither is a decimal" with scenarios {
-  text = small_plan.replace("390  healthy 0.1", "390  healthy 0.07")
-  with_tool(() => {
-    write_file("plan", text.replace("limit 10", "limit 5 hours\nevery 21 minutes"))
-    expect run_command("compare plan").stdout.contains("Recommended: single\n")
-  })
-}
-
-test "a limit in hours with no interval, or shorter than one, is refused at its line"
-    with scenarios {
-  with_tool(() => {
-    write_file("plan", "limit 40 hours\n{three_sets}\n")
-    expect run_command("compare plan")
-      == refused("plan, line 1: a limit in hours needs an `every NUMBER minutes` line")
-    write_file("plan", "{three_sets}\nlimit 0.25 hours\nevery 20 minutes\n")
-    expect run_command("compare plan")
-      == refused("plan, line 10: the limit is shorter than one interval of 20 minutes")
-  })
-}
-
-test "a limit with a misspelt unit is refused with the forms for hours" with scenarios {
-  with_tool(() => {
-    write_file("plan", "{three_sets}\nlimit 24 hrs\nevery 5 minutes\n")
-    expect run_command("compare plan") == refused(
-      "plan, line 10: expected `band NAME: …`, `rule NAME: …`, `set NAME: …`, `limit NUMBER`, "
-        + "`limit NUMBER hours`, `every NUMBER minutes`, `healthy: …`, `drift NAME: …` or "
-        + "`scale STEP`"
-    )
-  })
-}
-
-test "with several drifts, the minutes are Overall's" with scenarios {
-  with_tool(() => {
-    write_file("plan", timed_drifts)
-    stdout = """
-      Average readings until a stop. A healthy filler has to average at least 45.00 (7.5 hours).
-
-      Set     Histories  Merged   Healthy  light   jam  Overall  Limit
-      single          1       1     43.96   2.00  1.00     1.75  missed
-      double          3       3  1,021.13   4.67  2.00     4.00  met
-
-      Recommended: double
-      It catches the drift in 4.00 readings (40.00 minutes) on average.
-
-      """
-    expect run_command("compare plan") == CommandResult { stdout }
-  })
-}
-
-test "a replay says nothing of time" with scenarios {
-  with_tool(() => {
-    write_file("plan", timed_drifts)
-    stdout = """
-      Stop at reading 3 (line 3 of the log).
-        two_low fired (2 of 3):
-          reading 1 weighs 395.5 (low)
-          reading 3 weighs 394 (low)
-
-      """
-    expect run_command("replay plan double -", input: "395.5\n401\n394\n400\n")
-      == CommandResult { exit_code: 1, stdout }
-  })
-}
-
 test "a weight may have an exponent, and zeros past its ninth place" with scenarios {
   with_tool(() => {
     write_file("log", "# Monday\r\n398\r\n395.500000000000\r\n\r\n400\r\n3.89E+02\r\n380\r\n")
@@ -591,18 +400,5 @@ test "a negative weight is held to the scale's step too" with scenarios {
       + "filler: -, line 5: expected one weight, with at most 9 decimal places\n"
     expect run_command("replay plan limits_only -", input: "-4\n-1.5\n-0.25\n0.1\n1,5\n")
       == CommandResult { exit_code: 2, stderr }
-  })
-}
-
-test "chances that don't add up, and a band that lacks them, are each refused" with scenarios {
-  with_tool(() => {
-    write_file("plan", small_plan.replace("healthy rest", "healthy 79.9%"))
-    expect run_command("compare plan") == refused(
-      "plan: the healthy chances add up to 0.999 and not 1. If that's from rounding, write `rest` "
-        + "for the largest"
-    )
-    write_file("plan", "band least: below 380\n{small_plan}")
-    expect run_command("chances plan")
-      == refused("plan, line 1: a band ends with `healthy CHANCE drifting CHANCE`, as on line 2")
   })
 }

@@ -1,5 +1,6 @@
 // Runs the real main on a simulated machine. The tests that use it are in commands/, by topic.
 import server/scenarios { CommandResult, becomes_true, run_command, start_command, write_file }
+import ./commands/logs { LogLineSample, expected_replay, needs_space }
 import ./commands/plans { one_out, signed_plan, small_plan, whole_grams }
 
 pub fn with_tool(scene: fn()) {
@@ -8,102 +9,6 @@ pub fn with_tool(scene: fn()) {
 
 pub fn refused(message: Str) -> CommandResult {
   CommandResult { exit_code: 2, stderr: "filler: {message}\n" }
-}
-
-fn no_weights(log: Str) -> CommandResult { refused("{log}: the log has no weights") }
-
-test "two rules that fire on the same reading cause one stop" with scenarios {
-  with_tool(() => {
-    write_file("log", "# Monday\r\n400\r\n397.50\r\n\r\n398  # new lid\r\n389\r\n380\r\n")
-    stdout = """
-      Stop at reading 4 (line 6 of the log).
-        one_tiny fired (1 of 1):
-          reading 4 weighs 389 (tiny)
-        two_low fired (2 of 3):
-          reading 2 weighs 397.5 (low)
-          reading 4 weighs 389 (tiny)
-
-      """
-    expect run_command("replay plan both log") == CommandResult { exit_code: 1, stdout }
-  })
-}
-
-test "however many rules fire on one reading, each is listed under the one stop" with scenarios {
-  var text = "", stdout = "Stop at reading 2 (line 2 of the log).\n"
-  numbers = List.filled_by(9, at => at + 2)
-  for n in numbers { text.add("band b{n}: below {n} healthy 0.1 drifting 0.1\n") }
-  text.add("band top: heavier healthy rest drifting rest\n")
-  for n in numbers {
-    text.add("rule r{n}: 2 of {n} in {numbers.map(band => "b{band}").join(" ")}\n")
-    stdout.add("  r{n} fired (2 of {n}):\n")
-    stdout.add("    reading 1 weighs 9.5 (b10)\n    reading 2 weighs 1 (b2)\n")
-  }
-
-  text.add("set all: {numbers.map(n => "r{n}").join(" ")}\nlimit 1\n")
-  with_tool(() => {
-    write_file("plan", text)
-    expect run_command("replay plan all -", input: "9.5\n1\n1\n")
-      == CommandResult { exit_code: 1, stdout }
-  })
-}
-
-test "a log with no pattern has no stop" with scenarios {
-  with_tool(() => {
-    expect run_command("replay plan both -", input: "397\n400\n400\n397")
-      == CommandResult { stdout: "No stop in 4 readings.\n" }
-    expect run_command("replay plan both -", input: "# Monday\n400")
-      == CommandResult { stdout: "No stop in 1 reading.\n" }
-  })
-}
-
-test "a log with no weights is refused" with scenarios {
-  log = each("", "\u{feff}", "\r\n", "# Monday\n\n")
-  with_tool(() => {
-    write_file("monday", log)
-    expect run_command("replay plan both monday") == no_weights("monday")
-    expect run_command("replay plan both -", input: log) == no_weights("-")
-  })
-}
-
-test "a bad line is refused before the stop, and isn't read after it" with scenarios {
-  with_tool(() => {
-    write_file("log", "400\n39 7\n380\n")
-    expect run_command("replay plan both log")
-      == refused("log, line 2: expected one weight, with at most 9 decimal places")
-    expect run_command("replay plan both -", input: "380\njammed\n").exit_code == 1
-  })
-}
-
-const needs_space = "expected one weight, and a comment needs a space after `#`"
-
-test "a spreadsheet's error or a numbered reading isn't taken for a comment" with scenarios {
-  with_tool(() => {
-    write_file("log", "395\n#N/A\n#N/A\n395\n")
-    expect run_command("replay plan both log") == refused("log, line 2: {needs_space}")
-    write_file("log", "#1 400\n#2 380\n")
-    expect run_command("replay plan both log") == refused("log, line 1: {needs_space}")
-    write_file("log", "400\n\n \t#####\n")
-    expect run_command("replay plan both log") == refused("log, line 3: {needs_space}")
-  })
-}
-
-test "`#` needs no space after a weight, after the stop or in a plan" with scenarios {
-  with_tool(() => {
-    write_file("plan", "#Peas\n{small_plan}#cans\n")
-    write_file("log", "# Monday\n#\n  #\tline 2\n400 #checked\n395#again\n400\n")
-    expect run_command("replay plan both log")
-      == CommandResult { stdout: "No stop in 3 readings.\n" }
-
-    write_file("log", "# Monday\n400\n395\n397.5\n#N/A\n")
-    stdout = """
-      Stop at reading 3 (line 4 of the log).
-        two_low fired (2 of 3):
-          reading 2 weighs 395 (low)
-          reading 3 weighs 397.5 (low)
-
-      """
-    expect run_command("replay plan both log") == CommandResult { exit_code: 1, stdout }
-  })
 }
 
 const run_together =
@@ -123,80 +28,6 @@ test "a comment that ends with CR doesn't hide the set after it" with scenarios 
   with_tool(() => {
     write_file("plan", small_plan.replace("\nset both", "  # as it is today\rset both"))
     expect run_command("compare plan") == refused("plan, line 6: {run_together}")
-  })
-}
-
-table Can | weight: Str {
-  tiny    | "389.9"
-  low     | "390"
-  fine    | "398"
-  heavy   | "410"
-}
-
-test "a replay stops at the first reading that completes a pattern" (cans: List<Can>)
-    with scenarios {
-  var expected = "No stop in {cans.size.with_noun("reading", "readings")}."
-  for at in reverse 0..cans.size {
-    recent = cans[max(at - 2, 0)..at + 1]
-    if cans[at] is :tiny or recent.count(can => can is :tiny | :low) >= 2 {
-      expected = "Stop at reading {at + 1} "
-    }
-  }
-
-  log = cans.map(can => can.weight).join("\n")
-  with_tool(() => {
-    outcome = run_command("replay plan both -", input: log)
-    if cans.is_empty() {
-      expect outcome == no_weights("-")
-    } else {
-      expect outcome.stdout.starts_with(expected)
-    }
-  })
-}
-
-table LogLineSample | written: Str    | printed: Str   | band: Str {
-  negative          | "-3"            | "-3"           | "under"
-  just_under        | "-2.000000001"  | "-2.000000001" | "under"
-  low_edge          | "-2.0"          | "-2"           | "near"
-  small             | " -.5\t# was 3" | "-0.5"         | "near"
-  high_edge         | "2\r"           | "2"            | "near"
-  just_over         | "+2.000000001"  | "2.000000001"  | "over"
-  exponent          | "0.3e2"         | "30"           | "over"
-  comment           | "# -3"          | ""             | ""
-  blank             | " "             | ""             | ""
-}
-
-// Returns how a replay of the set `either` has to end.
-fn expected_replay(lines: [LogLineSample], log_name: Str) -> CommandResult {
-  var cans = List<LogLineSample>()
-  for at, line in lines {
-    if line.band.is_empty() { continue }
-    cans.push(line)
-    window = if line.band == "under" { 3 } else { 2 }
-    if line.band == "near" or cans.last_items(window).count(can => can.band == line.band) < 2 {
-      continue
-    }
-
-    var text = "Stop at reading {cans.size} (line {at + 1} of the log).\n"
-    text.add("  two_{line.band} fired (2 of {window}):\n")
-    for number, can in cans {
-      if number >= cans.size - window and can.band == line.band {
-        text.add("    reading {number + 1} weighs {can.printed} ({can.band})\n")
-      }
-    }
-
-    return CommandResult { exit_code: 1, stdout: text }
-  }
-
-  if cans.is_empty() { return no_weights(log_name) }
-  CommandResult { stdout: "No stop in {cans.size.with_noun("reading", "readings")}.\n" }
-}
-
-test "a replay takes each weight as it's written" (lines: List<LogLineSample>) with scenarios {
-  log = lines.map(line => "{line.written}\n").join("")
-  with_tool(() => {
-    write_file("plan", signed_plan)
-    expect run_command("replay plan either -", input: log) == expected_replay(lines, "-")
   })
 }
 
@@ -265,21 +96,6 @@ test "no line ending changes a comparison's answer" with scenarios {
   with_tool(() => {
     check_endings("compare plan", "plan", lines, none)
     for odd in 0..lines.size { check_endings("compare plan", "plan", lines, odd) }
-  })
-}
-
-test "a weight keeps its minus sign" with scenarios {
-  with_tool(() => {
-    write_file("plan", signed_plan)
-    stdout = """
-      Stop at reading 3 (line 3 of the log).
-        two_under fired (2 of 3):
-          reading 1 weighs -3 (under)
-          reading 3 weighs -2.5 (under)
-
-      """
-    expect run_command("replay plan either -", input: "-3\n3\n-2.5\n")
-      == CommandResult { exit_code: 1, stdout }
   })
 }
 
@@ -374,22 +190,6 @@ test "the warning doesn't wait for the rest of the log, and outlasts a bad line"
     replay.type_text("#N/A\n")
     expect replay.wait_for_exit(1s) == 2
     expect replay.stderr() == "{warning}filler: -, line 3: {needs_space}\n"
-  })
-}
-
-test "a weight may have an exponent, and zeros past its ninth place" with scenarios {
-  with_tool(() => {
-    write_file("log", "# Monday\r\n398\r\n395.500000000000\r\n\r\n400\r\n3.89E+02\r\n380\r\n")
-    stdout = """
-      Stop at reading 4 (line 6 of the log).
-        one_tiny fired (1 of 1):
-          reading 4 weighs 389 (tiny)
-        two_low fired (2 of 3):
-          reading 2 weighs 395.5 (low)
-          reading 4 weighs 389 (tiny)
-
-      """
-    expect run_command("replay plan both log") == CommandResult { exit_code: 1, stdout }
   })
 }
 

@@ -3,7 +3,7 @@ import server/scenarios { CommandResult }
 import ./commands/plans { small_plan }
 
 pub fn with_tool(scene: fn()) {
-  scenarios.run(main, autostart: false, files: [("plan", small_plan)], scene)
+  scenarios.run(main, autostart: false, files: [("plan", small_plan())], scene)
 }
 
 pub fn refused(message: Str) -> CommandResult {

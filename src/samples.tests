@@ -1,4 +1,4 @@
-// Rule sets for the tests.
+// Samples for the tests, and a way to spoil one.
 import ./rules { Rule }
 
 // The same rule for each side of the target, over eight bands that are one sigma wide.
@@ -28,4 +28,12 @@ pub data SmallRule { needed: Needed, misses: Misses, band_bits: BandBits }
 pub fn SmallRule.rule(self) -> Rule {
   bands = [0, 1, 2].filter(band => ((@band_bits >> band) & 1) == 1)
   Rule { name: "", needed: @needed, window: @needed + @misses, bands }
+}
+
+// Replaces `from` wherever it is, however the sample's words are spaced. It has to be there, or a
+// test would go on to check a sample that it hadn't changed.
+pub fn edited(sample: Str, from: Str, to: Str) -> Text {
+  text = sample.lines().map(line => line.words().list().join(" ")).join("\n")
+  if not text.contains(from) { panic("the sample has the words to replace") }
+  text.replace(from, to)
 }

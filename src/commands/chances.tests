@@ -1,11 +1,11 @@
 // The table that `chances` prints.
 import server/scenarios { CommandResult, run_command, write_file }
 import ../main { with_tool }
-import ./plans { two_drifts, typed_limits, whole_grams }
+import ./plans { two_drifts, two_sided, whole_grams }
 
 test "chances prints typed chances as plain decimals, and works out `rest`" with scenarios {
   with_tool(() => {
-    write_file("plan", typed_limits)
+    write_file("plan", two_sided("healthy 2.3% drifting 16%", "healthy 0.023 drifting 0"))
     stdout = """
       Band  Healthy  Drifting
       low   0.023    0.16
@@ -15,7 +15,7 @@ test "chances prints typed chances as plain decimals, and works out `rest`" with
       """
     expect run_command("chances plan") == CommandResult { stdout }
 
-    write_file("plan", typed_limits.replace("2.3%", "1e-18").replace("16%", "100%"))
+    write_file("plan", two_sided("healthy 1e-18 drifting 100%", "healthy 0.023 drifting 0"))
     expect run_command("chances plan").stdout.lines()[1] == "low   0.000000000000000001  1"
   })
 }

@@ -1,7 +1,7 @@
 // The table that `compare` prints, and its recommendation.
 import server/scenarios { CommandResult, run_command, write_file }
 import ../main { with_tool }
-import ./plans { six_percent, small_plan }
+import ./plans { low_or_fine, small_bands, small_plan, small_sets, two_sided }
 
 // By hand, with t for tiny, l for low and f for fine: `both` averages
 // (1 + l + l f) / (1 - f - l f²), which is 1.18 / 0.136 and 1.375 / 0.4375.
@@ -33,14 +33,14 @@ test "compare prints the averages, and recommends the faster set if it meets the
     expect run_command("compare plan --exact") == CommandResult { stdout: stdout + fractions }
 
     // 295/34 is 8.676470588235…
-    write_file("plan", small_plan.replace("limit 10", "limit 8.676470588"))
+    write_file("plan", small_plan(limit: "8.676470588"))
     expect run_command("compare plan").stdout.contains("Recommended: both\n")
-    write_file("plan", small_plan.replace("limit 10", "limit 8.676470589"))
+    write_file("plan", small_plan(limit: "8.676470589"))
     expect run_command("compare plan").stdout.contains("Recommended: single\n")
   })
 }
 
-// Rule sets for small_plan's bands. K in a row of a chance p averages 1/p + … + 1/p^K.
+// Rule sets for small_bands. K in a row of a chance p averages 1/p + … + 1/p^K.
 table Known | rule: Str                | states: Int | healthy: Int | drifting: Int {
   any_light | "1 of 1 in tiny low"     | 1           | 5            | 2
   any_tiny  | "1 of 1 in tiny"         | 1           | 10           | 4
@@ -53,7 +53,7 @@ type KnownSets = List<Known> where 1 <= it.size <= 12
 
 // Checks each row that's printed for a plan with these sets, and the recommendation under them.
 fn check_comparison(sets: [Known], limit: Int) {
-  var text = small_plan.lines()[..3].join("\n") + "\nlimit {limit}\n"
+  var text = "{small_bands()}\nlimit {limit}\n"
   for at, set in sets { text.add("rule r{at}: {set.rule}\nset s{at}: r{at}\n") }
   write_file("plan", text)
   outcome = run_command("compare plan")
@@ -99,17 +99,7 @@ test "compare prints every set, and recommends the best of them" (sets: KnownSet
 
 test "a set that never stops a healthy filler meets the limit, and the first of a tie is recommended"
     with scenarios {
-  text = """
-    band low: below 396 healthy 1% drifting 25%
-    band fine: up to 404 healthy rest drifting rest
-    band high: heavier healthy 0 drifting 25%
-    rule under: 1 of 1 in low
-    rule over: 1 of 1 in high
-    set lows: under
-    set highs: over
-    set highs_too: over
-    limit 100
-    """
+  text = two_sided("healthy 1% drifting 25%", "healthy 0 drifting 25%") + "\nset highs_too: over"
   with_tool(() => {
     write_file("plan", text)
     stdout = """
@@ -138,12 +128,12 @@ test "a set that never stops a healthy filler meets the limit, and the first of 
 
 test "compare says why no set is recommended" with scenarios {
   with_tool(() => {
-    write_file("plan", small_plan.replace("limit 10", "limit 1000"))
+    write_file("plan", small_plan(limit: "1000"))
     strict = run_command("compare plan")
     expect strict.exit_code == 1
     expect strict.stdout.ends_with("No set is recommended: none meets the false alarm limit.\n")
 
-    write_file("plan", small_plan.replace("0.25", "0"))
+    write_file("plan", "{small_bands(drifting: "0")}\n{small_sets}\nlimit 10")
     blind = run_command("compare plan")
     expect blind.exit_code == 1
     expect blind.stdout.contains("10.00     never  met\n")
@@ -153,16 +143,7 @@ test "compare says why no set is recommended" with scenarios {
 
 test "no set is recommended if the only one that catches the drift misses the limit"
     with scenarios {
-  text = """
-    band low: below 396 healthy 4% drifting 50%
-    band fine: up to 404 healthy rest drifting rest
-    band high: heavier healthy 0.5% drifting 0
-    rule under: 1 of 1 in low
-    rule over: 1 of 1 in high
-    set lows: under
-    set highs: over
-    limit 100
-    """
+  text = two_sided("healthy 4% drifting 50%", "healthy 0.5% drifting 0")
   with_tool(() => {
     write_file("plan", text)
     stdout = """
@@ -180,11 +161,17 @@ test "no set is recommended if the only one that catches the drift misses the li
 }
 
 test "a set that misses a limit that's printed as its own average is explained" with scenarios {
+  text = """
+    {low_or_fine(0.06)}
+    rule one_low: 1 in a row in low
+    rule two_low: 2 of 2 in low
+    set single: one_low
+    set pairs: two_low
+    set either: one_low two_low
+    limit 16.67
+    """
   with_tool(() => {
-    write_file(
-      "plan",
-      "{six_percent}\nset pairs: two_low\nset either: one_low two_low\nlimit 16.67",
-    )
+    write_file("plan", text)
     stdout = """
       Average readings until a stop. A healthy filler has to average at least 16.67.
 
@@ -205,9 +192,15 @@ test "a set that misses a limit that's printed as its own average is explained" 
 }
 
 test "so is one that misses a limit in hours, where no set is recommended" with scenarios {
-  text = six_percent.replace("0.06", "0.03").replace("0.94", "0.97")
+  text = """
+    {low_or_fine(0.03)}
+    rule one_low: 1 in a row in low
+    set single: one_low
+    limit 2.7778 hours
+    every 5 minutes
+    """
   with_tool(() => {
-    write_file("plan", "{text}\nlimit 2.7778 hours\nevery 5 minutes")
+    write_file("plan", text)
     stdout = """
       Average readings until a stop. A healthy filler has to average at least 33.33 (2.7778 hours).
 

@@ -2,7 +2,17 @@
 import server/scenarios { CommandResult, run_command, write_file }
 import ../main { with_tool }
 import ../timing { Interval }
-import ./plans { small_plan, three_sets, timed_drifts, two_drifts }
+import ./plans { small_bands, small_plan, small_sets, timed_drifts, two_drifts }
+
+// A plan with no limit.
+const three_sets = small_bands(tiny: "0.2%", low: "0.8%") + "\n" + """
+  rule one_tiny: 1 of 1 in tiny
+  rule one_low: 1 of 1 in tiny low
+  rule two_low: 2 in a row in tiny low
+  set wide: one_tiny
+  set tight: one_low
+  set pairs: two_low
+  """
 
 test "with `every`, the recommendation gives minutes too" with scenarios {
   with_tool(() => {
@@ -51,7 +61,7 @@ test "adding `every` changes nothing that's printed but the recommendation's min
   interval: Interval,
   limit: u8,
 ) with scenarios {
-  text = each(small_plan, two_drifts).replace("limit ", "limit {Int(limit) + 1} # was ")
+  text = each(small_plan(), two_drifts).replace("limit ", "limit {Int(limit) + 1} # was ")
   with_tool(() => {
     write_file("plan", text)
     write_file("timed", "{text}\nevery {interval} minutes")
@@ -128,9 +138,9 @@ test "a limit in hours isn't rounded to be compared" with scenarios {
 
 // With a chance of 0.07, `single` averages 100/7 readings, which are 5 hours at 21 minutes.
 test "an average that's exactly the limit meets it, even if neither is a decimal" with scenarios {
-  text = small_plan.replace("390  healthy 0.1", "390  healthy 0.07")
+  text = "{small_bands(tiny: "0.07")}\n{small_sets}\nlimit 5 hours\nevery 21 minutes"
   with_tool(() => {
-    write_file("plan", text.replace("limit 10", "limit 5 hours\nevery 21 minutes"))
+    write_file("plan", text)
     expect run_command("compare plan").stdout.contains("Recommended: single\n")
   })
 }

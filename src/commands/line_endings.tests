@@ -1,8 +1,9 @@
 // No line ending can hide a line of a plan or a log.
 import server/scenarios { CommandResult, run_command, write_file }
 import ../main { refused, with_tool }
-import ./logs { LogLineSample, expected_replay }
-import ./plans { signed_plan, small_plan }
+import ../samples { edited }
+import ./logs { LogLineSample, expected_replay, signed_plan }
+import ./plans { small_plan }
 
 const run_together =
   "several lines have run together. Save the file with Unix (LF) or Windows (CR LF) line endings"
@@ -19,7 +20,7 @@ test "a comment doesn't hide the weights after it, in a log whose lines end with
 
 test "a comment that ends with CR doesn't hide the set after it" with scenarios {
   with_tool(() => {
-    write_file("plan", small_plan.replace("\nset both", "  # as it is today\rset both"))
+    write_file("plan", edited(small_plan(), "\nset both", "  # as it is today\rset both"))
     expect run_command("compare plan") == refused("plan, line 6: {run_together}")
   })
 }
@@ -85,7 +86,7 @@ test "no line ending changes a replay's answer" (log: ShortLog, odd: u8?) with s
 
 test "no line ending changes a comparison's answer" with scenarios {
   comment = each("", "  # as it is today")
-  lines = small_plan.lines().map(line => line + comment)
+  lines = small_plan().lines().map(line => line + comment)
   with_tool(() => {
     check_endings("compare plan", "plan", lines, none)
     for odd in 0..lines.size { check_endings("compare plan", "plan", lines, odd) }

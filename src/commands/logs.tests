@@ -1,7 +1,19 @@
 // Which lines of a log a replay takes as weights, passes over or refuses.
 import server/scenarios { CommandResult, run_command, write_file }
 import ../main { refused, with_tool }
-import ./plans { signed_plan, small_plan }
+import ./plans { small_plan }
+
+// Weights that are differences from the target, so that a sign or a last digit decides the band.
+pub const signed_plan = """
+  band under: below -2  healthy 0.1   drifting 0.5
+  band near:  up to 2   healthy rest  drifting rest
+  band over:  heavier   healthy 0.1   drifting 0
+  rule two_under: 2 of 3 in under
+  rule two_over: 2 in a row in over
+  set first: two_over
+  set either: two_under two_over
+  limit 10
+  """
 
 pub table LogLineSample | written: Str    | printed: Str   | band: Str {
   negative              | "-3"            | "-3"           | "under"
@@ -115,7 +127,7 @@ test "a spreadsheet's error or a numbered reading isn't taken for a comment" wit
 
 test "`#` needs no space after a weight, after the stop or in a plan" with scenarios {
   with_tool(() => {
-    write_file("plan", "#Peas\n{small_plan}#cans\n")
+    write_file("plan", "#Peas\n{small_plan()}#cans\n")
     write_file("log", "# Monday\n#\n  #\tline 2\n400 #checked\n395#again\n400\n")
     expect run_command("replay plan both log")
       == CommandResult { stdout: "No stop in 3 readings.\n" }

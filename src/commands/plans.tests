@@ -1,63 +1,60 @@
-// The plans that tests of several topics share.
+// The plans, and the parts of plans, that tests of several topics share.
+import ../bands { Chance }
 
-pub const small_plan = """
-  band tiny: below 390  healthy 0.1   drifting 0.25
-  band low:  below 398  healthy 0.1   drifting 0.25
-  band fine: heavier    healthy rest  drifting rest
+// `tiny` and `low` are those bands' healthy chances, and they both have the `drifting` one.
+pub fn small_bands(tiny: Str = "0.1", low: Str = "0.1", drifting: Str = "0.25") -> Text {
+  """
+    band tiny: below 390  healthy {tiny}  drifting {drifting}
+    band low:  below 398  healthy {low}  drifting {drifting}
+    band fine: heavier    healthy rest  drifting rest
+    """
+}
+
+pub const small_sets = """
   rule one_tiny: 1 of 1 in tiny
   rule two_low: 2 of 3 in tiny low
   set single: one_tiny
   set both: one_tiny two_low
-  limit 10
   """
 
-pub const low_or_fine = """
-  band low: below 398 healthy 0.1 drifting 50%
-  band fine: heavier healthy 0.9 drifting 50%
-  rule two_low: 2 of 3 in low
-  limit 20
-  """
+// The limit is on line 8, which is the last.
+pub fn small_plan(limit: Str = "10") -> Text { "{small_bands()}\n{small_sets}\nlimit {limit}" }
 
-pub const six_percent = """
-  band low: below 398 healthy 0.06 drifting 50%
-  band fine: heavier healthy 0.94 drifting 50%
-  rule one_low: 1 in a row in low
-  rule two_low: 2 of 2 in low
-  set single: one_low
+// Two bands, where a drifting filler's cans are low half of the time.
+pub fn low_or_fine(healthy: Chance) -> Text {
   """
+    band low:  below 398  healthy {healthy}  drifting 50%
+    band fine: heavier    healthy {1 - healthy}  drifting 50%
+    """
+}
 
-pub const typed_limits = """
-  band low: below 396 healthy 2.3% drifting 16%
-  band fine: up to 404 healthy rest drifting rest
-  band high: heavier healthy 0.023 drifting 0
+// A plan with a set for each side. `low` and `high` are the chances that end those bands' lines.
+pub fn two_sided(low: Str, high: Str) -> Text {
+  """
+    band low:  below 396  {low}
+    band fine: up to 404  healthy rest  drifting rest
+    band high: heavier    {high}
+    rule under: 1 of 1 in low
+    rule over: 1 of 1 in high
+    set lows: under
+    set highs: over
+    limit 100
+    """
+}
+
+pub const whole_grams = """
+  healthy: mean 400 spread 2
+  drift light: mean 397.5 spread 2
+  drift erratic: mean 400 spread 3.2
+  scale 1
+  band low: below 396
+  band edge: up to 396
+  band gap: below 396.8
+  band fine: up to 404
+  band high: heavier
   rule out: 1 of 1 in low high
   set limits: out
   limit 20
-  """
-
-// Weights that are differences from the target, so that a sign or a last digit decides the band.
-pub const signed_plan = """
-  band under: below -2  healthy 0.1   drifting 0.5
-  band near:  up to 2   healthy rest  drifting rest
-  band over:  heavier   healthy 0.1   drifting 0
-  rule two_under: 2 of 3 in under
-  rule two_over: 2 in a row in over
-  set first: two_over
-  set either: two_under two_over
-  limit 10
-  """
-
-// A plan with no limit, whose next line is line 10.
-pub const three_sets = """
-  band tiny: below 394 healthy 0.2% drifting 25%
-  band low: below 396 healthy 0.8% drifting 25%
-  band fine: heavier healthy rest drifting rest
-  rule one_tiny: 1 of 1 in tiny
-  rule one_low: 1 of 1 in tiny low
-  rule two_low: 2 in a row in tiny low
-  set wide: one_tiny
-  set tight: one_low
-  set pairs: two_low
   """
 
 pub const two_drifts = """
@@ -81,21 +78,6 @@ pub const two_drifts = """
   set two_of_three: one_out two_low two_high
   set long_runs: one_out nine_low nine_high
   limit 200
-  """
-
-pub const whole_grams = """
-  healthy: mean 400 spread 2
-  drift light: mean 397.5 spread 2
-  drift erratic: mean 400 spread 3.2
-  scale 1
-  band low: below 396
-  band edge: up to 396
-  band gap: below 396.8
-  band fine: up to 404
-  band high: heavier
-  rule out: 1 of 1 in low high
-  set limits: out
-  limit 20
   """
 
 pub const one_out = """

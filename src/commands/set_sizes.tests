@@ -1,6 +1,7 @@
 // Large sets: the warning of a long wait, and the limits on histories and on merged states.
 import server/scenarios { CommandResult, run_command, write_file }
 import ../main { refused, with_tool }
+import ../samples { edited }
 import ./plans { low_or_fine, small_plan, whole_grams }
 
 fn long_wait(set: Str) -> Text {
@@ -10,8 +11,7 @@ fn long_wait(set: Str) -> Text {
 test "compare warns of a large merged chain, and still solves it" with scenarios {
   with_tool(() => {
     large = """
-      band low: below 398 healthy 0.001 drifting 50%
-      band fine: heavier healthy 0.999 drifting 50%
+      {low_or_fine(0.001)}
       rule far_apart: 2 of 2000 in low
       set wide: far_apart
       limit 200
@@ -35,8 +35,7 @@ test "compare doesn't warn of many histories that merge to a few" with scenarios
   with_tool(() => {
     // The first rule always fires on reading 14, so nothing that the second remembers matters.
     large = """
-      band low:  below 398  healthy 0.1   drifting 0.5
-      band fine: heavier    healthy rest  drifting rest
+      {low_or_fine(0.1)}
       rule any_14: 14 in a row in low fine
       rule half_low: 15 of 30 in low
       set wide: any_14 half_low
@@ -67,7 +66,14 @@ test "a large set is warned of once, however many drifts there are" with scenari
 
 test "compare takes a set with many histories that merge to a few" with scenarios {
   with_tool(() => {
-    write_file("plan", "{low_or_fine}\nrule many_low: 14 of 37 in low\nset both: two_low many_low")
+    large = """
+      {low_or_fine(0.1)}
+      rule two_low: 2 of 3 in low
+      rule many_low: 14 of 37 in low
+      set both: two_low many_low
+      limit 20
+      """
+    write_file("plan", large)
     stdout = """
       Average readings until a stop. A healthy filler has to average at least 20.
 
@@ -97,7 +103,7 @@ test "compare names the first set that's too wide, and replay still takes it" wi
       set wide: half_low
       set also_wide: one_tiny half_low
       """
-    write_file("plan", "{small_plan}\n{wide}")
+    write_file("plan", "{small_plan()}\n{wide}")
     expect run_command("compare plan") == too_wide("wide")
     expect run_command("replay plan wide -", input: "395\n".repeat(19))
       == CommandResult { stdout: "No stop in 19 readings.\n" }
@@ -116,14 +122,16 @@ test "compare names the first set that's over either limit, and histories come f
     (200_000, 3, too_many_states("first")),
     (200_001, 50_001, too_wide("first")),
   )
-  sets = """
+  text = """
+    {low_or_fine(0.1)}
     rule one: 2 of {first} in low
     rule other: 2 of {second} in low
     set first: one
     set second: other
+    limit 20
     """
   with_tool(() => {
-    write_file("plan", "{low_or_fine}\n{sets}")
+    write_file("plan", text)
     expect run_command("compare plan") == expected
   })
 }
@@ -132,9 +140,9 @@ test "chances takes a set of any size, but not a bad plan" with scenarios {
   with_tool(() => {
     expected = run_command("chances plan")
     expect expected.exit_code == 0
-    write_file("plan", "{small_plan}\nrule half_low: 20 of 40 in low\nset wide: half_low")
+    write_file("plan", "{small_plan()}\nrule half_low: 20 of 40 in low\nset wide: half_low")
     expect run_command("chances plan") == expected
-    write_file("plan", small_plan.replace("2 of 3", "3 of 2"))
+    write_file("plan", edited(small_plan(), "2 of 3", "3 of 2"))
     expect run_command("chances plan") == refused("plan, line 5: 3 of 2 can never happen")
   })
 }

@@ -1,7 +1,7 @@
 // The table that `chances` prints.
 import server/scenarios { CommandResult, run_command, write_file }
 import ../main { with_tool }
-import ./plans { two_drifts, two_sided, whole_grams }
+import ./plans { sigma_bands, sigma_plan, sigma_sets, two_sided, whole_grams }
 
 test "chances prints typed chances as plain decimals, and works out `rest`" with scenarios {
   with_tool(() => {
@@ -55,23 +55,22 @@ test "the averages are those from typing in what chances prints" (
   fillers: [DrawnFiller; 3],
   scale: SpreadTenths?,
 ) with scenarios {
-  lines = two_drifts.lines()
-  var text = "healthy: {fillers[0].written()}\n"
-  for at in 1..3 { text.add("drift d{at}: {fillers[at].written()}\n") }
-  if scale is some(step) { text.add("scale {step}e-1\n") }
+  var text = "healthy: {fillers[0].written()}"
+  for at in 1..3 { text.add("\ndrift d{at}: {fillers[at].written()}") }
+  if scale is some(step) { text.add("\nscale {step}e-1") }
   with_tool(() => {
-    write_file("plan", text + lines[3..].join("\n"))
+    write_file("plan", sigma_plan(text))
     chances = run_command("chances plan").stdout
     described = run_command("compare plan --exact").stdout
     expect exact_averages(described, "healthy").size == 3
     for drift in 1..3 {
       var typed = ""
-      for at, row in chances.lines()[1..] {
-        cells = row.words().list()
-        typed.add("{lines[3 + at]} healthy {cells[1]} drifting {cells[1 + drift]}\n")
+      for at, band in sigma_bands.lines() {
+        cells = chances.lines()[1 + at].words().list()  // The headings come first.
+        typed.add("{band} healthy {cells[1]} drifting {cells[1 + drift]}\n")
       }
 
-      write_file("plan", typed + lines[11..].join("\n"))
+      write_file("plan", "{typed}{sigma_sets}\nlimit 200")
       by_hand = run_command("compare plan --exact").stdout
       expect exact_averages(by_hand, "healthy") == exact_averages(described, "healthy")
       expect exact_averages(by_hand, "drifting") == exact_averages(described, "d{drift}")

@@ -1,11 +1,11 @@
 // Comparing sets for fillers that are described by their means and spreads.
 import server/scenarios { CommandResult, run_command, write_file }
 import ../main { with_tool }
-import ./plans { two_drifts }
+import ./plans { described_bands, one_drift, sigma_plan, two_drifts }
 
 test "compare has a column for each drift, and recommends by Overall" with scenarios {
   with_tool(() => {
-    write_file("plan", two_drifts)
+    write_file("plan", sigma_plan(two_drifts))
     stdout = """
       Average readings until a stop. A healthy filler has to average at least 200.
 
@@ -24,7 +24,7 @@ test "compare has a column for each drift, and recommends by Overall" with scena
 
 test "a scale changes the averages, and one drift has no Overall" with scenarios {
   with_tool(() => {
-    write_file("plan", two_drifts.replace("drift jam: mean 396 spread 2 share 3", "scale 1"))
+    write_file("plan", sigma_plan("{one_drift}\nscale 1"))
     stdout = """
       Average readings until a stop. A healthy filler has to average at least 200.
 
@@ -44,12 +44,9 @@ test "a scale changes the averages, and one drift has no Overall" with scenarios
 test "no set is recommended if each that meets the limit misses a drift" with scenarios {
   with_tool(() => {
     text = """
-      healthy: mean 400 spread 2
+      {described_bands()}
       drift light: mean 396 spread 2
       drift stuck_open: mean 420 spread 2
-      band low: below 396
-      band fine: up to 404
-      band high: heavier
       rule under: 1 of 1 in low
       rule over: 1 of 1 in high
       set lows: under

@@ -2,16 +2,29 @@
 import server/scenarios { CommandResult, run_command, write_file }
 import ../main { with_tool }
 import ../timing { Interval }
-import ./plans { small_bands, small_plan, small_sets, timed_drifts, two_drifts }
+import ./plans { described_bands, sigma_plan, small_bands, small_plan, small_sets, two_drifts }
 
 // A plan with no limit.
-const three_sets = small_bands(tiny: "0.2%", low: "0.8%") + "\n" + """
+const three_sets = """
+  {small_bands(tiny: "0.2%", low: "0.8%")}
   rule one_tiny: 1 of 1 in tiny
   rule one_low: 1 of 1 in tiny low
   rule two_low: 2 in a row in tiny low
   set wide: one_tiny
   set tight: one_low
   set pairs: two_low
+  """
+
+const timed_drifts = """
+  limit 7.5 hours
+  {described_bands()}
+  drift light: mean 396 spread 2 share 3
+  drift jam: mean 370 spread 2
+  rule one_low: 1 of 1 in low
+  rule two_low: 2 of 3 in low
+  set single: one_low
+  set double: two_low
+  every 10 minutes
   """
 
 test "with `every`, the recommendation gives minutes too" with scenarios {
@@ -61,7 +74,8 @@ test "adding `every` changes nothing that's printed but the recommendation's min
   interval: Interval,
   limit: u8,
 ) with scenarios {
-  text = each(small_plan(), two_drifts).replace("limit ", "limit {Int(limit) + 1} # was ")
+  readings = "{Int(limit) + 1}"
+  text = each(small_plan(limit: readings), sigma_plan(two_drifts, limit: readings))
   with_tool(() => {
     write_file("plan", text)
     write_file("timed", "{text}\nevery {interval} minutes")

@@ -42,6 +42,7 @@ pub fn two_sided(low: Str, high: Str) -> Text {
     """
 }
 
+// The scale can give no reading in the band `gap`.
 pub const whole_grams = """
   healthy: mean 400 spread 2
   drift light: mean 397.5 spread 2
@@ -57,10 +58,18 @@ pub const whole_grams = """
   limit 20
   """
 
-pub const two_drifts = """
-  healthy: mean 400 spread 2
-  drift light: mean 398 spread 2
-  drift jam: mean 396 spread 2 share 3
+// A healthy filler and three bands with these edges, for a test to add its drifts and sets to.
+pub fn described_bands(low: Int = 396, high: Int = 404) -> Text {
+  """
+    healthy: mean 400 spread 2
+    band low:  below {low}
+    band fine: up to {high}
+    band high: heavier
+    """
+}
+
+// Eight bands with no chances, each as wide as the spread of `two_drifts`.
+pub const sigma_bands = """
   band low3: below 394
   band low2: below 396
   band low1: below 398
@@ -69,6 +78,9 @@ pub const two_drifts = """
   band high1: up to 404
   band high2: up to 406
   band high3: heavier
+  """
+
+pub const sigma_sets = """
   rule one_out: 1 of 1 in low3 high3
   rule two_low: 2 of 3 in low3 low2
   rule two_high: 2 of 3 in high2 high3
@@ -77,30 +89,11 @@ pub const two_drifts = """
   set limits_only: one_out
   set two_of_three: one_out two_low two_high
   set long_runs: one_out nine_low nine_high
-  limit 200
   """
 
-pub const one_out = """
-  healthy: mean 400 spread 2
-  drift light: mean 398 spread 2
-  band tiny: below 395
-  band fine: up to 405
-  band high: heavier
-  rule one_out: 1 in a row in tiny high
-  set limits_only: one_out
-  limit 100
-  """
+pub const one_drift = "healthy: mean 400 spread 2\ndrift light: mean 398 spread 2"
+pub const two_drifts = "{one_drift}\ndrift jam: mean 396 spread 2 share 3"
 
-pub const timed_drifts = """
-  limit 7.5 hours
-  healthy: mean 400 spread 2
-  drift light: mean 396 spread 2 share 3
-  drift jam: mean 370 spread 2
-  band low: below 396
-  band fine: heavier
-  rule one_low: 1 of 1 in low
-  rule two_low: 2 of 3 in low
-  set single: one_low
-  set double: two_low
-  every 10 minutes
-  """
+pub fn sigma_plan(fillers: Str, limit: Str = "200") -> Text {
+  "{fillers}\n{sigma_bands}\n{sigma_sets}\nlimit {limit}"
+}

@@ -4,6 +4,7 @@ import ./bands { Chance, Weight }
 import ./limit { Amount }
 import ./parser/words { Percent }
 import ./plan { Drift }
+import ./samples { edited }
 
 pub const sample = """
   # Peas
@@ -17,11 +18,15 @@ pub const sample = """
   limit 20.5
   """
 
-pub const described = """
+pub const described_fillers = """
   healthy: mean 400 spread 2
   drift light: mean 398 spread 1.5
   drift jam: mean 396 spread 4 share 3
   scale 1
+  """
+
+// A plan that lacks only its fillers.
+pub const bare_plan = """
   band low:  below 398.5
   band fine: up to 402
   band high: heavier
@@ -29,6 +34,8 @@ pub const described = """
   set quick: two_low
   limit 20.5
   """
+
+pub const described = "{described_fillers}\n{bare_plan}"
 
 // Returns the plan's mistake, with its line if it has one.
 pub fn mistake_in(text: Str) -> Text {
@@ -39,9 +46,9 @@ pub fn mistake_in(text: Str) -> Text {
   "accepted"
 }
 
-pub fn mistake_with(from: Str, to: Str) -> Text { mistake_in(sample.replace(from, to)) }
+pub fn mistake_with(from: Str, to: Str) -> Text { mistake_in(edited(sample, from, to)) }
 
-pub fn described_with(from: Str, to: Str) -> Text { mistake_in(described.replace(from, to)) }
+pub fn described_with(from: Str, to: Str) -> Text { mistake_in(edited(described, from, to)) }
 
 test "reads every kind of line" {
   plan = parse(sample)
@@ -132,7 +139,7 @@ test "an edge, a chance and the limit are each read as they're written" (
 }
 
 test "an edge keeps its minus sign" {
-  bands = parse(sample.replace("398.5", "-1.5").replace("402", "-0.25")).bands
+  bands = parse(edited(edited(sample, "398.5", "-1.5"), "402", "-0.25")).bands
   expect bands.map(band => band.top) == [:below(-1.5), :up_to(-0.25), :open]
 }
 
@@ -161,7 +168,7 @@ test "there's at most one interval, which is a whole number of minutes from 1 to
 
 // The limit is on line 9.
 fn with_hours(hours: Str, interval: Int) -> Text {
-  sample.replace("limit 20.5", "limit {hours} hours\nevery {interval} minutes")
+  edited(sample, "limit 20.5", "limit {hours} hours\nevery {interval} minutes")
 }
 
 test "hours are read as they're written, unless they're shorter than one interval" (
@@ -194,7 +201,7 @@ test "hours are never rounded, or out of range" {
 }
 
 test "a limit in hours is refused at its own line, wherever `every` is" {
-  lines = each(sample, described).replace("limit 20.5", "#").lines()
+  lines = edited(each(sample, described), "limit 20.5", "#").lines()
   for at in 0..=lines.size {
     limited = lines[..at] + ["limit 0.25 hours"] + lines[at..]
     expect mistake_in(limited.join("\n"))

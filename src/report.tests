@@ -6,23 +6,26 @@ import ./parser { parse }
 import ./plan { Plan }
 
 // Each set stops on one reading, so its average is 1 over the chance of its band.
-const one_sided = """
-  band low:  below 398  healthy 0.01  drifting 0
-  band fine: up to 402  healthy rest  drifting 1
-  band high: heavier    healthy 0.02  drifting 0
-  rule under: 1 of 1 in low
-  rule over: 1 of 1 in high
-  set highs: over
-  set lows: under
-  limit 50
-  """
+fn one_sided(low: Proportion = 0.01, high: Proportion = 0.02, limit: Str = "50") -> Plan {
+  text = """
+    band low:  below 398  healthy {low}  drifting 0
+    band fine: up to 402  healthy rest  drifting 1
+    band high: heavier    healthy {high}  drifting 0
+    rule under: 1 of 1 in low
+    rule over: 1 of 1 in high
+    set highs: over
+    set lows: under
+    limit {limit}
+    """
+  parse(text)
+}
 
 fn drift(name: Str, share: u64, take chances: List<Chance>) -> Drift {
   Drift { name, share: Nat.from_u64(share), chances }
 }
 
 fn compared(take drifts: List<Drift>) -> Comparison {
-  compare(Plan { ..parse(one_sided), drifts }, _ => {})
+  compare(Plan { ..one_sided(), drifts }, _ => {})
 }
 
 fn light_and_heavy(light: u64, heavy: u64) -> Comparison {
@@ -118,14 +121,11 @@ test "a set is explained just when it has missed, and the printed numbers say th
   average = Amount.units(1_000_000_000_000_000 / millionths)
   nearby = Proportion.from_ratio(1_000_000_000, average.units + 3_000_000, :half_up)
     else panic("it's under 1")
-  text = one_sided
-    .replace("398  healthy 0.01", "398 healthy {chance.text()}")
-    .replace("heavier    healthy 0.02", "heavier healthy {nearby.text()}")
   for thousandths in -10..=10 {
     readings = Amount.units((average.units / 1_000_000 + thousandths) * 1_000_000)
     hours = Amount.units(readings.units * interval / 60)
     for limit in ["{readings.text()}", "{hours.text()} hours\nevery {interval} minutes"] {
-      comparison = compare(parse(text.replace("limit 50", "limit {limit}")), _ => {})
+      comparison = compare(one_sided(chance, nearby, limit), _ => {})
       report = comparison_text(comparison)
       explanations = explanations_for(report.lines(), 2)
       under_table = if explanations.is_empty() { "" } else { explanations.join("\n") + "\n\n" }

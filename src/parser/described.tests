@@ -1,4 +1,4 @@
-import ../parser { described, described_with, parse }
+import ../parser { bare_plan, described, described_fillers, described_with, parse }
 
 test "a mean, a spread, a scale and a share are each read as they're written" (
   healthy: Filler,
@@ -8,13 +8,13 @@ test "a mean, a spread, a scale and a share are each read as they're written" (
 ) {
   // This can be larger than any machine integer.
   count = Nat.from_u64(share).pow(2).add(Nat.from_u64(1))
-  text = described
-    .replace(
-      "healthy: mean 400 spread 2\n",
-      "healthy: mean {healthy.mean} spread {healthy.spread}\n",
-    )
-    .replace("mean 396 spread 4 share 3\n", "mean {jam.mean} spread {jam.spread} share {count}\n")
-    .replace("scale 1\n", "scale {scale}\n")
+  text = """
+    healthy: mean {healthy.mean} spread {healthy.spread}
+    drift light: mean 398 spread 1.5
+    drift jam: mean {jam.mean} spread {jam.spread} share {count}
+    scale {scale}
+    {bare_plan}
+    """
   plan = parse(text)
   tops: List<Top> = [:below(398.5), :up_to(402), :open]
   light = Filler { mean: 398, spread: 1.5 }
@@ -28,16 +28,17 @@ test "a mean, a spread, a scale and a share are each read as they're written" (
 
 test "the healthy, drift and scale lines may come anywhere" {
   lines = described.lines()
-  for from in [0, 2, 3] {
-    others = lines[..from] + lines[from + 1..]
-
-    // The drifts keep their order.
-    for to in 2..lines.size {
-      expect parse((others[..to] + [lines[from]] + others[to..]).join("\n")) == parse(described)
+  for start in ["healthy", "drift jam", "scale"] {
+    moved = lines.first_where(line => line.starts_with(start)) else panic("the sample has it")
+    others = lines.filter(line => line != moved)
+    for to in 0..=others.size {
+      // The drifts keep their order.
+      if start == "drift jam" and others[to..].any(line => line.starts_with("drift")) { continue }
+      expect parse((others[..to] + [moved] + others[to..]).join("\n")) == parse(described)
     }
   }
 
-  expect parse((lines[4..] + lines[..4]).join("\n")) == parse(described)
+  expect parse("{bare_plan}\n{described_fillers}") == parse(described)
 }
 
 test "there's one healthy line, at least one drift and at most one scale" {

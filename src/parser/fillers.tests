@@ -1,4 +1,4 @@
-import ../parser { described, described_with, mistake_in, mistake_with, sample }
+import ../parser { bare_plan, described_with, mistake_in, mistake_with, sample }
 
 test "typed chances and a healthy, drift or scale line are refused where they first meet" {
   added = each("healthy: mean 400 spread 2", "drift light: mean 398 spread 2", "scale 1")
@@ -24,6 +24,5 @@ test "a band needs chances, unless the fillers are described" {
   ending = "a band ends with `healthy CHANCE drifting CHANCE`"
   expect mistake_with("398.5", "398.5 #") == "2: {ending}, as on line 3"
   expect mistake_with("402", "402 #") == "3: {ending}, as on line 2"
-  expect mistake_in(described.lines()[4..].join("\n"))
-    == "1: {ending}, unless the plan has `healthy` and `drift` lines"
+  expect mistake_in(bare_plan) == "1: {ending}, unless the plan has `healthy` and `drift` lines"
 }

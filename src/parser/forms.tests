@@ -1,17 +1,22 @@
 import ../parser { described, mistake_in, mistake_with, sample }
+import ../samples { edited }
 
-// README.md's forms of a line, in a plan with typed chances. `…` is one or more words of the kind
-// before it.
-const typed_forms: List<Text> = [
-  "band NAME : below NUMBER healthy CHANCE drifting CHANCE",
-  "band NAME : up to NUMBER healthy CHANCE drifting CHANCE",
-  "band NAME : heavier healthy CHANCE drifting CHANCE",
+// README.md's forms of a line, in either kind of plan. `…` is one or more words of the kind before
+// it.
+const common_forms: List<Text> = [
   "rule NAME : COUNT of COUNT in BAND …",
   "rule NAME : COUNT in a row in BAND …",
   "set NAME : RULE …",
   "limit NUMBER",
   "limit NUMBER hours",
   "every COUNT minutes",
+]
+
+// The forms that only a plan with typed chances has.
+const typed_forms: List<Text> = [
+  "band NAME : below NUMBER healthy CHANCE drifting CHANCE",
+  "band NAME : up to NUMBER healthy CHANCE drifting CHANCE",
+  "band NAME : heavier healthy CHANCE drifting CHANCE",
 ]
 
 // The forms that only a plan with no typed chances has.
@@ -26,7 +31,7 @@ const described_forms: List<Text> = [
 ]
 
 test "a word that's out of place, or one too many, isn't guessed at" {
-  expect mistake_with("healthy 10%   drifting 0.5", "drifting 0.5 healthy 0.1")
+  expect mistake_with("healthy 10% drifting 0.5", "drifting 0.5 healthy 0.1")
     .starts_with("2: a band ends with")
   expect mistake_with("drifting 0.5", "drifting 0.5 %").starts_with("2: a band ends with")
   expect mistake_with("3 in low", "3 low high").starts_with("6: a rule is")
@@ -35,7 +40,7 @@ test "a word that's out of place, or one too many, isn't guessed at" {
 
 test "the refusal of an unknown line offers every kind of line" {
   offered = mistake_with("# Peas", "peas").replace("STEP", "NUMBER").replace(":", " :")
-  for form in typed_forms + described_forms {
+  for form in common_forms + typed_forms + described_forms {
     (head, body) = form.replace("COUNT", "NUMBER").cut(':')
     expect offered.contains(if body is none { "`{head}`" } else { "`{head}: …`" })
   }
@@ -108,8 +113,13 @@ fn slips_of(words: [Text], vocabulary: [Text]) -> List<List<Text>> {
   slips
 }
 
-fn check_slips(text: Str, at: Size, allowed: [Text]) {
-  line = text.lines()[at]
+fn written_lines(text: Str) -> List<Str> {
+  text.lines().filter(line => not words_on(line).is_empty())
+}
+
+// Each slip of this line of the plan is refused there, unless it has one of the allowed forms.
+fn check_slips(text: Str, line: Str, allowed: [Text]) {
+  at = text.lines().find(line) else panic("the plan has that line")
   vocabulary =
     Set.of(text.lines().flat_map(other => words_on(other)) + words_on(stray_words)).keys()
   written = words_on(line)
@@ -120,14 +130,16 @@ fn check_slips(text: Str, at: Size, allowed: [Text]) {
   }
 }
 
-test "a line with a wrong, missing, extra or misplaced word is refused, unless it's still a line" {
-  check_slips(sample, each(1, 2, 3, 5, 6, 7, 8), typed_forms)
+test "a wrong, missing, extra or misplaced word is refused in a plan with typed chances" {
+  check_slips(sample, each(written_lines(sample)), common_forms + typed_forms)
 }
 
-test "so is such a line where the fillers are described" {
-  check_slips(described, each(0..7), described_forms + typed_forms[3..])
+test "a wrong, missing, extra or misplaced word is refused in a plan with described fillers" {
+  check_slips(described, each(written_lines(described)), common_forms + described_forms)
 }
 
-test "so is such a line about time" {
-  check_slips("{sample} hours\nevery 5 minutes", each(8, 9), typed_forms)
+test "a wrong, missing, extra or misplaced word is refused in a line about time" {
+  about_time = "limit 20.5 hours\nevery 5 minutes"
+  text = edited(sample, "limit 20.5", about_time)
+  check_slips(text, each(about_time.lines()), common_forms + typed_forms)
 }

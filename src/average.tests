@@ -1,14 +1,12 @@
 import big { Integer }
 import ./bands { Proportion }
 import ./chain { build }
-import ./samples { SmallRule, western_electric }
+import ./samples { SmallRule, in_first_band, western_electric }
 
 fn average_of(rules: [Rule], chances: [Chance]) -> Average {
   chain = build(rules, chances.size, Size.max_items()) else panic("there's no limit")
   average_readings(rules, chain.merged(), chances)
 }
-
-fn in_first_band(needed: Int, window: Int) -> Rule { Rule { name: "", needed, window, bands: [0] } }
 
 test "a coin takes 2 tosses for a head, 6 for two in a row, and 14/3 for two of three" {
   expect average_of([in_first_band(1, 1)], [0.5, 0.5]).exact_text() == "2"

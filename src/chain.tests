@@ -1,5 +1,5 @@
 import tasks
-import ./samples { SmallBand, SmallRule, western_electric }
+import ./samples { SmallBand, SmallRule, in_first_band, western_electric }
 
 fn whole_chain(rules: [Rule], band_count: Size) -> Chain {
   build(rules, band_count, Size.max_items()) else panic("there's no limit")
@@ -25,14 +25,13 @@ fn plain_stop(rules: [Rule], history: [Int]) -> Int? {
 }
 
 test "two of three remembers nothing, a low reading, or a low one and then another" {
-  rule = Rule { name: "", needed: 2, window: 3, bands: [0] }
-  expect whole_chain([rule], 2).rows == [[1, 0], [none, 2], [none, 0]]
+  expect whole_chain([in_first_band(2, 3)], 2).rows == [[1, 0], [none, 2], [none, 0]]
 }
 
 test "a rule alone has no more histories than it needs" {
   // That's the number of ways to choose 5 of 10.
-  expect whole_chain([Rule { name: "", needed: 6, window: 10, bands: [0] }], 2).rows.size == 252
-  expect whole_chain([Rule { name: "", needed: 1, window: 1 << 60, bands: [0] }], 2).rows.size == 1
+  expect whole_chain([in_first_band(6, 10)], 2).rows.size == 252
+  expect whole_chain([in_first_band(1, 1 << 60)], 2).rows.size == 1
 }
 
 test "the chain stops when the rules do" (drawn: [SmallRule; 3], bands: List<SmallBand>) {
@@ -63,10 +62,8 @@ fn count_states(rules: [Rule], max_states: Size) -> Size? {
 }
 
 test "a long run is built or refused in little memory" {
-  expect count_states([Rule { name: "", needed: 50_000, window: 50_000, bands: [0] }], 50_000)
-    == 50_000
-  expect count_states([Rule { name: "", needed: 50_001, window: 50_001, bands: [0] }], 50_000)
-    is none
+  expect count_states([in_first_band(50_000, 50_000)], 50_000) == 50_000
+  expect count_states([in_first_band(50_001, 50_001)], 50_000) is none
 }
 
 // The longest histories come where the other rules leave few ways to go on. Those that allow only
@@ -75,10 +72,7 @@ test "no rule makes a state take more than a little memory" (
   drawn: [SmallRule; 3],
   wide: SmallRule,
 ) {
-  alternating = [
-    Rule { name: "", needed: 2, window: 2, bands: [0] },
-    Rule { name: "", needed: 2, window: 2, bands: [1, 2] },
-  ]
+  alternating = [in_first_band(2, 2), Rule { ..in_first_band(2, 2), bands: [1, 2] }]
   others = drawn.map(small => small.rule())
   for window in [1_000_000 + wide.misses, 2_000_000] {
     endless = Rule { ..wide.rule(), needed: 1_000_000, window }
@@ -126,8 +120,8 @@ test "the four Western Electric rules have 295 histories, which merge into 215" 
 }
 
 test "a rule that can never fire first is merged away" {
-  two_of_three = Rule { name: "", needed: 2, window: 3, bands: [0] }
-  three_of_four = Rule { name: "", needed: 3, window: 4, bands: [0] }
+  two_of_three = in_first_band(2, 3)
+  three_of_four = in_first_band(3, 4)
   expect whole_chain([two_of_three, three_of_four], 2).merged() == whole_chain([two_of_three], 2)
 }
 
@@ -184,8 +178,8 @@ test "it does for the Western Electric rules too" {
 }
 
 test "a chain is merged quickly, however many readings it takes to tell its states apart" {
-  far_apart = Rule { name: "", needed: 2, window: 50_000, bands: [0] }
-  three_of_them = Rule { name: "", needed: 3, window: 50_100, bands: [0] }
+  far_apart = in_first_band(2, 50_000)
+  three_of_them = in_first_band(3, 50_100)
   expect whole_chain([far_apart], 2).merged().rows.size == 50_000
   expect whole_chain([far_apart, three_of_them], 2).merged() == whole_chain([far_apart], 2)
 }

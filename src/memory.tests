@@ -1,6 +1,8 @@
+import ./samples { in_first_band }
+
 // Returns the memory that `4 of 5` has after readings in these bands, of which 0 is a hit.
 fn memory_after(history: [Int]) -> Memory {
-  rule = Rule { name: "", needed: 4, window: 5, bands: [0] }
+  rule = in_first_band(4, 5)
   var memories = Memories(), number = 0, memory = Memory()
   for band in history { number = memories.after(number, step_for(rule, band)) }
   while number != 0 {

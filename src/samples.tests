@@ -1,6 +1,10 @@
 // Samples for the tests, and a way to spoil one.
 import ./rules { Rule }
 
+pub fn in_first_band(needed: Int, window: Int) -> Rule {
+  Rule { name: "", needed, window, bands: [0] }
+}
+
 // The same rule for each side of the target, over eight bands that are one sigma wide.
 fn on_each_side(needed: Int, window: Int, sigmas: Int) -> List<Rule> {
   [

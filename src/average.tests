@@ -47,7 +47,7 @@ fn run_lengths(numbers: [Int]) -> Text {
   "{average_of(rules, on_target).rounded_text()} {average_of(rules, shifted).rounded_text()}"
 }
 
-test "agrees with the run lengths that Champ and Woodall published in 1987" {
+test "the averages agree with those that Champ and Woodall published in 1987" {
   expect run_lengths([1]) == "370.40 43.89"
   expect run_lengths([1, 2]) == "225.44 20.01"
   expect run_lengths([1, 3]) == "166.05 12.66"
@@ -109,7 +109,7 @@ fn plain_average(take rows: List<List<Integer>>) -> Average {
 type Tenths = Int where 0 <= it <= 10
 type ShortRule = SmallRule where it.needed + it.misses <= 4
 
-test "agrees exactly with a plain model" (
+test "an average agrees exactly with a plain model's" (
   first: ShortRule,
   second: ShortRule,
   a: Tenths,
@@ -222,7 +222,7 @@ data WideRule { a: UpToSeven, b: UpToSeven, counts: [Bool; 5] }
 type WideRules = List<WideRule>
   where 1 <= it.size <= 4 and it.sum(rule => max(rule.a, rule.b)) <= 14
 
-test "agrees exactly with a model of windows, for chances with 18 places" (
+test "an average agrees exactly with a model of windows, for chances with 18 places" (
   drawn: WideRules,
   cuts: [Chance; 4],
 ) {
@@ -236,7 +236,7 @@ test "agrees exactly with a model of windows, for chances with 18 places" (
   check_against_windows(rules, chances)
 }
 
-test "agrees exactly with that model on Western Electric rules, and on wide windows" {
+test "the averages of Western Electric rules and wide windows agree with a model of windows" {
   check_against_windows(western_electric([1, each(2, 3, 4)]), each(on_target, shifted))
   check_against_windows(
     [in_first_band(each(2, 5, 8), 9)],
@@ -244,7 +244,7 @@ test "agrees exactly with that model on Western Electric rules, and on wide wind
   )
 }
 
-test "it's `never` just when no band that a rule counts can occur" {
+test "an average is `never` just when no band that a rule counts can occur" {
   rules = [
     Rule { name: "", needed: 2, window: 3, bands: [0, 2] },
     Rule { ..in_first_band(3, 3), bands: [3] },

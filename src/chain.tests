@@ -172,7 +172,7 @@ test "joining states finds the classes that splitting them does" (drawn: [SmallR
   }
 }
 
-test "it does for the Western Electric rules too" {
+test "joining and splitting states find the same classes for the Western Electric rules" {
   rows = whole_chain(western_electric([1, 2, 3, 4]), 8).rows
   expect equivalent_states(rows) == plain_classes(rows)
 }

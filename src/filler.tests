@@ -32,7 +32,7 @@ type StepTenths = Int where 1 <= it <= 30
 
 fn tenths(count: Int) -> Weight { Weight.units(count * 100_000_000) }
 
-test "agrees with adding up the chance of each reading that the edge admits" (
+test "a band's chance is the total of the chances of the readings that it admits" (
   mean: Tenths,
   edge: Tenths,
   step: StepTenths,

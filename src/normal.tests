@@ -1,4 +1,4 @@
-test "agrees with the published tails, on both sides" {
+test "the normal distribution agrees with the published tails, on both sides" {
   tails: List<Chance> = [
     0.5, 0.158655253931, 0.022750131948, 0.001349898032, 0.000031671242, 0.000000286652,
     0.000000000987, 0.000000000001, 0, 0,
@@ -8,7 +8,7 @@ test "agrees with the published tails, on both sides" {
   }
 }
 
-test "any distance is taken, however far or near" {
+test "any distance from the mean is taken, however far or near" {
   huge = i128(1) << 100
   expect chance_below(-huge, 1) == 0 and chance_below(huge, 1) == 1
   expect chance_below(-1, huge) == 0.5 and chance_below(1, huge) == 0.5
@@ -39,7 +39,7 @@ test "a chance that's very near a half in its last place is rounded the right wa
 
 type Offset = Int where -9_000_000 <= it <= 9_000_000
 
-test "is the nearest trillionth to what floats give, but for their error" (
+test "a normal chance is the nearest trillionth to what floats give, but for their error" (
   offset: Offset,
   stretch: u16,
 ) {

@@ -50,7 +50,7 @@ pub fn mistake_with(from: Str, to: Str) -> Text { mistake_in(edited(sample, from
 
 pub fn described_with(from: Str, to: Str) -> Text { mistake_in(edited(described, from, to)) }
 
-test "reads every kind of line" {
+test "a typed plan's bands, rules, sets and limit are all read" {
   plan = parse(sample)
   expect plan.bands == [
     Band { name: "low", top: :below(398.5) },
@@ -65,7 +65,7 @@ test "reads every kind of line" {
   expect plan.limit == :readings(20.5)
 }
 
-test "reads a plan that was saved on Windows" {
+test "a plan that was saved on Windows is read as the same plan" {
   expect parse("\u{feff}" + sample.replace("\n", "\r\n")) == parse(sample)
 }
 

@@ -97,7 +97,7 @@ test "compare prints every set, and recommends the best of them" (sets: KnownSet
   with_tool(() => for limit in [5, 6, 10, 11, 110, 111] { check_comparison(sets, limit) })
 }
 
-test "a set that never stops a healthy filler meets the limit, and the first of a tie is recommended"
+test "a healthy filler's `never` meets the limit, and the first of two equal sets wins"
     with scenarios {
   text = two_sided("healthy 1% drifting 25%", "healthy 0 drifting 25%") + "\nset highs_too: over"
   with_tool(() => {
@@ -191,7 +191,8 @@ test "a set that misses a limit that's printed as its own average is explained" 
   })
 }
 
-test "so is one that misses a limit in hours, where no set is recommended" with scenarios {
+test "a hidden miss of a limit in hours is explained, even if no set is recommended"
+    with scenarios {
   text = """
     {low_or_fine(0.03)}
     rule one_low: 1 in a row in low

@@ -51,7 +51,7 @@ test "a replay warns of a reading that's off the scale, even the one that stops 
   })
 }
 
-test "it warns just once, and goes on" with scenarios {
+test "a replay warns of the scale just once, and goes on" with scenarios {
   with_tool(() => {
     write_file("plan", "{one_out()}\nscale 0.2")
     stderr = off_scale("-", 4, "401.1", "0.2")
@@ -60,7 +60,7 @@ test "it warns just once, and goes on" with scenarios {
   })
 }
 
-test "a negative weight is held to the scale's step too" with scenarios {
+test "a replay warns of a negative weight that's off the scale" with scenarios {
   with_tool(() => {
     write_file("plan", "{one_out(low: -4)}\nscale 0.5")
     stderr = off_scale("-", 3, "-0.25", "0.5")
@@ -105,7 +105,7 @@ test "a scale adds just one warning to a replay, for the first reading that it c
   })
 }
 
-test "the warning doesn't wait for the rest of the log, and outlasts a bad line" with scenarios {
+test "the scale's warning doesn't wait for the log's end, and outlasts a bad line" with scenarios {
   with_tool(() => {
     write_file("plan", "{one_out()}\nscale 1")
     warning = off_scale("-", 2, "400.000000001", "1")

@@ -1,16 +1,8 @@
 #!/bin/sh
 # Runs the built program, $PROGRAM, on README.md's examples and on a pipe that stays open.
 set -eu
+. "$(dirname "$0")/helpers.sh"
 examples=$(dirname "$0")/../examples
-
-# Runs a command, saves what it prints in the file out, and checks its exit code.
-expect_exit() {
-  expected=$1
-  shift
-  code=0
-  "$@" > out || code=$?
-  [ "$code" = "$expected" ] || { echo "$*: exited with $code and not $expected"; exit 1; }
-}
 
 expect_exit 0 "$PROGRAM" compare "$examples/peas.plan"
 diff - out <<'END'

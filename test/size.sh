@@ -2,6 +2,7 @@
 # Runs the built program, $PROGRAM, on large chains, a plan of many bands and drifts, and
 # a log of a million cans.
 set -eu
+. "$(dirname "$0")/helpers.sh"
 peas=$(dirname "$0")/../examples/peas.plan
 
 grep -v '^set ' "$peas" > wide.plan
@@ -59,9 +60,7 @@ rule b_low:   6 of 8 in low3 low2 low1
 rule b_high:  6 of 8 in high1 high2 high3
 set long: a_low a_high b_low b_high
 END
-code=0
-timeout 5 "$PROGRAM" compare long.plan > out 2> err || code=$?
-[ "$code" = 124 ]
+expect_exit 124 timeout 5 "$PROGRAM" compare long.plan 2> err
 grep -q 'set long has 2,000 states or more after merging' err
 
 # Solving the set `slow` takes minutes, and the refusal mustn't wait for that.
@@ -72,22 +71,16 @@ rule half_low:  20 of 40 in low3 low2 low1 low0
 set slow: slow_low slow_high
 set too_wide: half_low
 END
-code=0
-timeout 20 "$PROGRAM" compare wide.plan > out 2> err || code=$?
-[ "$code" = 2 ]
+expect_exit 2 timeout 20 "$PROGRAM" compare wide.plan 2> err
 [ ! -s out ]
 grep -q 'set too_wide has more than 200,000 histories' err
 
 # Nor for merging, though it takes 200,000 readings to tell some of these states apart.
 sed 's/20 of 40/2 of 200000/' wide.plan > far.plan
-code=0
-timeout 20 "$PROGRAM" compare far.plan > out 2> err || code=$?
-[ "$code" = 2 ]
+expect_exit 2 timeout 20 "$PROGRAM" compare far.plan 2> err
 [ ! -s out ]
 grep -q 'set too_wide has more than 50,000 states after merging' err
 
 awk 'BEGIN { for (n = 0; n < 1000000; n++) print (n % 2 ? 399.5 : 400.5); print 393 }' > long.log
-code=0
-"$PROGRAM" replay "$peas" everything long.log > out || code=$?
-[ "$code" = 1 ]
+expect_exit 1 "$PROGRAM" replay "$peas" everything long.log
 grep -q '^Stop at reading 1,000,001 ' out

@@ -3,6 +3,7 @@
 
 // In whatever unit the scale uses. It may be negative, as a difference from the target is.
 pub type Weight = Decimal(9)
+pub type PositiveWeight = Weight where it > 0
 
 pub type Proportion = Decimal(18)
 pub type Chance = Proportion where 0 <= it <= 1

@@ -1,6 +1,6 @@
 const on_target = Filler { mean: 400, spread: 2 }
 
-fn chance_of(top: Top, scale: Width?) -> Chance { on_target.chances([top, :open], scale)[0] }
+fn chance_of(top: Top, scale: ScaleStep?) -> Chance { on_target.chances([top, :open], scale)[0] }
 
 test "a band's chance is the difference between its edges' rounded chances" {
   // The second band's own chance would round to 0.021400233917.
@@ -49,14 +49,14 @@ test "a band's chance is the total of the chances of the readings that it admits
     expected += ((to / F64(2).sqrt()).erf() - (from / F64(2).sqrt()).erf()) / 2
   }
 
-  found = Filler { mean: tenths(mean), spread: 2 }.chances([top, :open], Width(tenths(step)))[0]
+  found = Filler { mean: tenths(mean), spread: 2 }.chances([top, :open], ScaleStep(tenths(step)))[0]
   expect (F64(found.units) / 1e18 - expected).abs() <= 0.51e-12
 }
 
 test "any weights give chances that add up to 1" (
   filler: Filler,
   edges: [Weight; 3],
-  scale: Width?,
+  scale: ScaleStep?,
 ) {
   tops = Set.of(edges.sorted()).keys().flat_map(edge => [Top.below(edge), Top.up_to(edge)])
   expect filler.chances(tops + [Top.open], scale).sum() == 1
@@ -65,10 +65,10 @@ test "any weights give chances that add up to 1" (
 test "the largest weights don't overflow" {
   most = Weight.units(Int.max_value())
   least = Weight.units(Int.min_value())
-  wide = Filler { mean: most, spread: Width(most) }
+  wide = Filler { mean: most, spread: PositiveWeight(most) }
   expect wide.chances([:below(least), :open], none)[0] == 0.022750131948
 
   // The cuts are 2.5 spreads under the mean, and half a spread over it.
-  expect wide.chances([:below(least), :up_to(most), :open], Width(most))
+  expect wide.chances([:below(least), :up_to(most), :open], ScaleStep(most))
     == [0.006209665326, 0.685252795948, 0.308537538726]
 }

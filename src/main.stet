@@ -4,7 +4,6 @@ import io
 import system
 import ./bands { Band }
 import ./comparison
-import ./filler { Width }
 import ./lines { run_together_message }
 import ./log_lines { are_readings_of, read_entry }
 import ./parser
@@ -12,6 +11,7 @@ import ./plan { Plan }
 import ./replay { Reading, Replay }
 import ./report
 import ./rules { Rule }
+import ./scale { ScaleStep }
 
 // Calculates how soon control chart rules will stop a filler.
 data Options { command: Command }
@@ -103,7 +103,7 @@ fn list_chances(plan_file: cli.File) -> Answer {
   Answer { text: report.chances_text(read_plan(plan_file)), is_bad_news: false }
 }
 
-fn warn_of_scale(source: Str, reading: Reading, step: Width) {
+fn warn_of_scale(source: Str, reading: Reading, step: ScaleStep) {
   warning =
     "{source}, line {reading.line}: {report.weight_text(reading.weight)} isn't a multiple of "
       + "the scale's step, {report.weight_text(step)}, so the plan's averages may not hold for this log"
@@ -116,7 +116,7 @@ spec fn lines_read() -> [List<u8>] {
 }
 
 // Reads no further than the stop, so the log may be a pipe from a scale that's still weighing.
-fn read_log(log: cli.FileOrDash, bands: [Band], rules: [Rule], scale: Width?) -> Replay {
+fn read_log(log: cli.FileOrDash, bands: [Band], rules: [Rule], scale: ScaleStep?) -> Replay {
   claim if succeeds { result.bands == bands and result.rules == rules }
   claim if succeeds { are_readings_of(result.readings, lines_read()) }
   claim if succeeds { not result.readings.is_empty() }

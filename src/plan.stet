@@ -1,10 +1,10 @@
 // The quality manager's plan: fillers, bands, candidate rule sets, the false alarm limit and the
 // time between readings. parser.stet reads one from its text.
 import ./bands { Band, Chance, Top }
-import ./filler { Width }
 import ./limit { Limit, covers }
 import ./overall { Share }
 import ./rules { Rule }
+import ./scale { ScaleStep }
 import ./timing { Interval }
 
 pub data RuleSet { name: Text, rules: List<Rule> }
@@ -20,7 +20,7 @@ pub data Plan {
   sets: List<RuleSet>,
   limit: Limit,
   interval: Interval?,
-  scale: Width?,
+  scale: ScaleStep?,
 }
 
 // Why a plan was refused. `line` is none if the mistake is in the plan as a whole.

@@ -1,11 +1,12 @@
 // Fillers that a plan describes by their means and spreads.
 import big { Nat }
 import ../bands { Chance, Top }
-import ../filler { Filler, Width }
+import ../filler { Filler }
 import ../overall { Share }
 import ../plan { Drift, mistake }
+import ../scale { ScaleStep }
 import ./forms { is_drift_form, is_filler_form }
-import ./words { check_new_name, parse_share, parse_weight, parse_width }
+import ./words { check_new_name, parse_positive_weight, parse_share, parse_weight }
 
 // `words` are those after the line's colon.
 pub type DescribingLine = healthy(words: [Str]) | drift(name: Str, words: [Str]) | scale(step: Str)
@@ -16,7 +17,7 @@ data DescribedDrift { name: Text, share: Share, filler: Filler }
 pub type Described {
   healthy: Filler? = none,
   drifts: List<DescribedDrift> = [],
-  pub readonly scale: Width? = none,
+  pub readonly scale: ScaleStep? = none,
 }
 
 pub fn Described.new() -> Described { Described {} }
@@ -55,7 +56,7 @@ fn Described.add_drift(edit self, name: Str, words: [Str]) {
 
 fn Described.set_scale(edit self, step: Str) {
   if @scale is not none { fail mistake("there's already a scale") }
-  @scale = parse_width("scale", step)
+  @scale = parse_positive_weight("scale", step)
 }
 
 // Returns the healthy filler's chances, and the drifts.
@@ -85,5 +86,5 @@ pub fn Described.fillers(self, tops: [Top]) -> (List<Chance>, List<Drift>) {
 }
 
 fn parse_filler(mean: Str, spread: Str) -> Filler {
-  Filler { mean: parse_weight(mean), spread: parse_width("spread", spread) }
+  Filler { mean: parse_weight(mean), spread: parse_positive_weight("spread", spread) }
 }

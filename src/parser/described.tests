@@ -3,7 +3,7 @@ import ../parser { bare_plan, described, described_fillers, described_with, pars
 test "a mean, a spread, a scale and a share are each read as they're written" (
   healthy: Filler,
   jam: Filler,
-  scale: Width,
+  scale: ScaleStep,
   share: u64,
 ) {
   // This can be larger than any machine integer.

@@ -1,7 +1,7 @@
 // A plan's fillers are either typed or described, and never both. This decides which.
 import ../bands { Chance, Top }
-import ../filler { Width }
 import ../plan { Drift, Mistake, mistake }
+import ../scale { ScaleStep }
 import ./described { Described, DescribingLine }
 import ./typed { Typed }
 
@@ -70,7 +70,7 @@ pub fn Fillers.finish(self, tops: [Top]) -> (List<Chance>, List<Drift>) {
   typed.fillers()
 }
 
-pub fn Fillers.scale(self) -> Width? {
+pub fn Fillers.scale(self) -> ScaleStep? {
   if @kind is :described(described) { described.scale } else { none }
 }
 

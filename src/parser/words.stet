@@ -1,8 +1,7 @@
 // Reads the single words of a plan: its names and its numbers.
 import big { Integer }
 import system
-import ../bands { Chance, Proportion, Weight }
-import ../filler { Width }
+import ../bands { Chance, PositiveWeight, Proportion, Weight }
 import ../limit { Amount, Hours, Readings }
 import ../overall { Share }
 import ../plan { mistake }
@@ -40,8 +39,9 @@ pub fn parse_weight(word: Str) -> Weight {
   Weight.read(word) else fail mistake("{word} isn't a weight with at most 9 decimal places")
 }
 
-pub fn parse_width(kind: Str, word: Str) -> Width {
-  Width.of(parse_weight(word)) else fail mistake("a {kind} has to be above 0, and {word} isn't")
+pub fn parse_positive_weight(kind: Str, word: Str) -> PositiveWeight {
+  PositiveWeight.of(parse_weight(word))
+    else fail mistake("a {kind} has to be above 0, and {word} isn't")
 }
 
 pub fn parse_share(word: Str) -> Share {

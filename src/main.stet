@@ -11,7 +11,7 @@ import ./plan { Plan }
 import ./replay { Reading, Replay }
 import ./report
 import ./rules { Rule }
-import ./scale { ScaleStep }
+import ./scale { ScaleStep, ScaleWatch }
 
 // Calculates how soon control chart rules will stop a filler.
 data Options { command: Command }
@@ -133,7 +133,7 @@ fn read_log(log: cli.FileOrDash, bands: [Band], rules: [Rule], scale: ScaleStep?
   }
 
   var reader = io.reader_or_stdin(log.path()), replay = Replay(bands, rules), line = 0
-  var has_warned = false
+  var watch = ScaleWatch(scale)
   while not replay.is_stopped() {
     invariant line == lines_read().size and are_readings_of(replay.readings, lines_read())
 
@@ -142,11 +142,7 @@ fn read_log(log: cli.FileOrDash, bands: [Band], rules: [Rule], scale: ScaleStep?
     match read_entry(bytes) {
       :weight(weight) => {
         reading = Reading { line, weight }
-        if scale is some(step) and not has_warned and weight.units % step.units != 0 {
-          warn_of_scale(log.text(), reading, step)
-          has_warned = true
-        }
-
+        if watch.first_miss(weight) is some(step) { warn_of_scale(log.text(), reading, step) }
         replay.add(reading)
       }
       :blank => {}

@@ -3,6 +3,20 @@ import ./bands { PositiveWeight, Top, Weight }
 
 pub type ScaleStep = PositiveWeight
 
+// Returns true if a scale with this step could give the reading.
+fn is_on_scale(reading: Weight, step: ScaleStep) -> Bool { reading.units % step.units == 0 }
+
+// Watches a log for its first reading that's off the scale. There's no step to watch for once that
+// has been found, or if the plan has no scale.
+pub type ScaleWatch { step: ScaleStep? }
+
+pub fn ScaleWatch.new(scale: ScaleStep?) -> ScaleWatch { ScaleWatch { step: scale } }
+
+// Returns the scale's step if this is the first reading to miss its multiples.
+pub fn ScaleWatch.first_miss(edit self, reading: Weight) -> ScaleStep? {
+  if is_on_scale(reading, try @step) { none } else { @step.take() }
+}
+
 // The cut is the weight that parts the cans whose readings this edge admits from the rest. It can
 // be half way between two Weights, so this returns twice its units, or none if every can is
 // admitted.

@@ -4,8 +4,7 @@ import io
 import system
 import ./bands { Band }
 import ./comparison
-import ./lines { run_together_message }
-import ./log_lines { are_readings_of, read_entry }
+import ./log_lines { are_readings_of, read_content }
 import ./parser
 import ./plan { Plan }
 import ./replay { Reading, Replay }
@@ -139,21 +138,14 @@ fn read_log(log: cli.FileOrDash, bands: [Band], rules: [Rule], scale: ScaleStep?
 
     bytes = reader.read_line() else break
     line += 1
-    match read_entry(bytes) {
+    match read_content(bytes) {
       :weight(weight) => {
         reading = Reading { line, weight }
         if watch.first_miss(weight) is some(step) { warn_of_scale(log.text(), reading, step) }
         replay.add(reading)
       }
       :blank => {}
-      :unreadable =>
-        fail bad_line(log.text(), line, "expected one weight, with at most 9 decimal places")
-      :unspaced_comment => fail bad_line(
-        log.text(),
-        line,
-        "expected one weight, and a comment needs a space after `#`",
-      )
-      :run_together => fail bad_line(log.text(), line, run_together_message)
+      :refused(fault) => fail bad_line(log.text(), line, report.fault_text(fault))
     }
   }
 

@@ -5,6 +5,8 @@ import ./bands { Chance, Weight }
 import ./comparison { Candidate, Comparison }
 import ./fraction { Fraction }
 import ./limit { Amount, Limit }
+import ./lines { run_together_message }
+import ./log_lines { LineFault }
 import ./plan { Drift, Plan }
 import ./replay { Replay }
 import ./timing { Interval, in_minutes }
@@ -168,4 +170,10 @@ pub fn replay_text(replay: Replay) -> Text {
   }
 
   text
+}
+
+pub table fault_text(fault: LineFault) -> Str {
+  :unreadable       => "expected one weight, with at most 9 decimal places"
+  :unspaced_comment => "expected one weight, and a comment needs a space after `#`"
+  :run_together     => run_together_message
 }

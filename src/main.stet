@@ -32,9 +32,7 @@ data Answer { text: Text, is_bad_news: Bool }
 
 type BadInput { message: Text }
 
-fn bad_line(source: Str, line: Int, message: Str) -> BadInput {
-  BadInput { message: "{source}, line {line}: {message}" }
-}
+fn warn(warning: Str) { Log.line("filler: {system.unquoted_line(warning)}") }
 
 fn read_plan(file: cli.File) -> Plan {
   // The plan is what the whole of the file's text says.
@@ -46,27 +44,8 @@ fn read_plan(file: cli.File) -> Plan {
   }
 
   parser.parse(io.read_text(file.path())) catch plan.Mistake(mistake) {
-    if mistake.line is some(line) { fail bad_line(file.text(), line, mistake.message) }
-    fail BadInput { message: "{file.text()}: {mistake.message}" }
+    fail BadInput { message: report.mistake_text(file.text(), mistake) }
   }
-}
-
-// A chain that's within the limits can take half an hour, and the user has to tell that from a
-// hang.
-fn warn_of_size(set_name: Str) {
-  count = comparison.many_states.with_commas()
-  warning =
-    "set {set_name} has {count} states or more after merging, so it may need much time and memory"
-  Log.line("filler: {system.unquoted_line(warning)}")
-}
-
-fn too_large(reason: comparison.TooLarge) -> BadInput {
-  (set_name, limit) = match reason {
-    :histories(name) => (name, "{comparison.max_histories.with_commas()} histories")
-    :states(name) => (name, "{comparison.max_states.with_commas()} states after merging")
-  }
-
-  BadInput { message: "set {set_name} has more than {limit}, so it can't be compared" }
 }
 
 fn compare_sets(plan_file: cli.File, options: Compare) -> Answer {
@@ -82,8 +61,8 @@ fn compare_sets(plan_file: cli.File, options: Compare) -> Answer {
   }
 
   whole_plan = read_plan(plan_file)
-  compared = comparison.compare(whole_plan, name => warn_of_size(name)) catch e {
-    fail too_large(e)
+  compared = comparison.compare(whole_plan, name => warn(report.long_wait_text(name))) catch e {
+    fail BadInput { message: report.too_large_text(e) }
   }
 
   var text = report.comparison_text(compared)
@@ -100,13 +79,6 @@ fn list_chances(plan_file: cli.File) -> Answer {
   }
 
   Answer { text: report.chances_text(read_plan(plan_file)), is_bad_news: false }
-}
-
-fn warn_of_scale(source: Str, reading: Reading, step: ScaleStep) {
-  warning =
-    "{source}, line {reading.line}: {report.weight_text(reading.weight)} isn't a multiple of "
-      + "the scale's step, {report.weight_text(step)}, so the plan's averages may not hold for this log"
-  Log.line("filler: {system.unquoted_line(warning)}")
 }
 
 // The lines of the log that have been read so far.
@@ -141,16 +113,19 @@ fn read_log(log: cli.FileOrDash, bands: [Band], rules: [Rule], scale: ScaleStep?
     match read_content(bytes) {
       :weight(weight) => {
         reading = Reading { line, weight }
-        if watch.first_miss(weight) is some(step) { warn_of_scale(log.text(), reading, step) }
+        if watch.first_miss(weight) is some(step) {
+          warn(report.off_scale_text(log.text(), reading, step))
+        }
+
         replay.add(reading)
       }
       :blank => {}
-      :refused(fault) => fail bad_line(log.text(), line, report.fault_text(fault))
+      :refused(fault) => fail BadInput { message: report.bad_line_text(log.text(), line, fault) }
     }
   }
 
   if replay.readings.is_empty() {
-    fail BadInput { message: "{log.text()}: the log has no weights" }
+    fail BadInput { message: report.no_weights_text(log.text()) }
   }
 
   replay
@@ -174,11 +149,8 @@ fn replay_log(plan_file: cli.File, set_name: Str, log: cli.FileOrDash) -> Answer
   }
 
   Plan { bands, sets, scale, .. } = read_plan(plan_file)
-  set = sets.first_where(set => set.name == set_name) else {
-    names = sets.map(set => set.name).join(", ")
-    fail BadInput { message: "the plan has no set named {set_name}, only {names}" }
-  }
-
+  set = sets.first_where(set => set.name == set_name)
+    else fail BadInput { message: report.unknown_set_text(set_name, sets) }
   replay = read_log(log, bands, set.rules, scale)
   Answer { text: report.replay_text(replay), is_bad_news: replay.is_stopped() }
 }

@@ -1,14 +1,16 @@
-// What the commands print.
+// What the commands print: their answers, and then their warnings and refusals. Only a plan's
+// mistakes are worded elsewhere, where the parser finds them.
 import unicode
 import ./average { Average }
 import ./bands { Chance, Weight }
-import ./comparison { Candidate, Comparison }
+import ./comparison { Candidate, Comparison, TooLarge, many_states, max_histories, max_states }
 import ./fraction { Fraction }
 import ./limit { Amount, Limit }
 import ./lines { run_together_message }
 import ./log_lines { LineFault }
-import ./plan { Drift, Plan }
-import ./replay { Replay }
+import ./plan { Drift, Mistake, Plan, RuleSet }
+import ./replay { Reading, Replay }
+import ./scale { ScaleStep }
 import ./timing { Interval, in_minutes }
 
 // A column has a heading in a table, and a label among the exact averages.
@@ -140,7 +142,7 @@ pub fn chances_text(plan: Plan) -> Text {
 
 fn chance_text(chance: Chance) -> Text { chance.text().without_trailing_zeros() }
 
-pub fn weight_text(weight: Weight) -> Text { weight.text().without_trailing_zeros() }
+fn weight_text(weight: Weight) -> Text { weight.text().without_trailing_zeros() }
 
 pub fn replay_text(replay: Replay) -> Text {
   // "No stop" is an all-clear, which can't be given unless a can was weighed.
@@ -172,8 +174,50 @@ pub fn replay_text(replay: Replay) -> Text {
   text
 }
 
-pub table fault_text(fault: LineFault) -> Str {
+// A chain that's within the limits can take half an hour, and the user has to tell that from a
+// hang.
+pub fn long_wait_text(set_name: Str) -> Text {
+  count = many_states.with_commas()
+  "set {set_name} has {count} states or more after merging, so it may need much time and memory"
+}
+
+pub fn off_scale_text(log: Str, reading: Reading, step: ScaleStep) -> Text {
+  message = "{weight_text(reading.weight)} isn't a multiple of the scale's step, "
+    + "{weight_text(step)}, so the plan's averages may not hold for this log"
+  located(log, reading.line, message)
+}
+
+pub fn mistake_text(file: Str, mistake: Mistake) -> Text {
+  located(file, mistake.line, mistake.message)
+}
+
+pub fn too_large_text(reason: TooLarge) -> Text {
+  (set_name, limit) = match reason {
+    :histories(name) => (name, "{max_histories.with_commas()} histories")
+    :states(name) => (name, "{max_states.with_commas()} states after merging")
+  }
+
+  "set {set_name} has more than {limit}, so it can't be compared"
+}
+
+pub fn unknown_set_text(set_name: Str, sets: [RuleSet]) -> Text {
+  names = sets.map(set => set.name).join(", ")
+  "the plan has no set named {set_name}, only {names}"
+}
+
+pub fn bad_line_text(log: Str, line: Int, fault: LineFault) -> Text {
+  located(log, line, fault_text(fault))
+}
+
+pub fn no_weights_text(log: Str) -> Text { located(log, none, "the log has no weights") }
+
+table fault_text(fault: LineFault) -> Str {
   :unreadable       => "expected one weight, with at most 9 decimal places"
   :unspaced_comment => "expected one weight, and a comment needs a space after `#`"
   :run_together     => run_together_message
+}
+
+// `line` is none if the message is about the file as a whole.
+fn located(file: Str, line: Int?, message: Str) -> Text {
+  if line is some(number) { "{file}, line {number}: {message}" } else { "{file}: {message}" }
 }

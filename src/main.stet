@@ -1,16 +1,12 @@
-// The command line. This is the only module that reads or writes anything.
+// The command line. Only this module and log_reader.stet read or write anything.
 import cli
 import io
 import system
-import ./bands { Band }
 import ./comparison
-import ./log_lines { are_readings_of, read_content }
+import ./log_reader { BadLog, read_log }
 import ./parser
 import ./plan { Plan }
-import ./replay { Reading, Replay }
 import ./report
-import ./rules { Rule }
-import ./scale { ScaleStep, ScaleWatch }
 
 // Calculates how soon control chart rules will stop a filler.
 data Options { command: Command }
@@ -81,59 +77,9 @@ fn list_chances(plan_file: cli.File) -> Answer {
   Answer { text: report.chances_text(read_plan(plan_file)), is_bad_news: false }
 }
 
-// The lines of the log that have been read so far.
-spec fn lines_read() -> [List<u8>] {
-  io.Reader.read_line.calls.filter_map(call => call.result else none)
-}
-
-// Reads no further than the stop, so the log may be a pipe from a scale that's still weighing.
-fn read_log(log: cli.FileOrDash, bands: [Band], rules: [Rule], scale: ScaleStep?) -> Replay {
-  claim if succeeds { result.bands == bands and result.rules == rules }
-  claim if succeeds { are_readings_of(result.readings, lines_read()) }
-  claim if succeeds { not result.readings.is_empty() }
-
-  // Those lines are all of the log so far, since it's opened once and only read by whole lines.
-  claim before io.reader_or_stdin(path) { identical(path, log.path()) }
-  claim io.reader_or_stdin.calls.size <= 1
-  claim never uses files except [io.reader_or_stdin, io.Reader.read_line]
-  claim never uses Stdin except [io.reader_or_stdin, io.Reader.read_line]
-
-  // Only the end of the log ends a replay that hasn't stopped.
-  claim if succeeds {
-    result.is_stopped() or last io.Reader.read_line returned none
-  }
-
-  var reader = io.reader_or_stdin(log.path()), replay = Replay(bands, rules), line = 0
-  var watch = ScaleWatch(scale)
-  while not replay.is_stopped() {
-    invariant line == lines_read().size and are_readings_of(replay.readings, lines_read())
-
-    bytes = reader.read_line() else break
-    line += 1
-    match read_content(bytes) {
-      :weight(weight) => {
-        reading = Reading { line, weight }
-        if watch.first_miss(weight) is some(step) {
-          warn(report.off_scale_text(log.text(), reading, step))
-        }
-
-        replay.add(reading)
-      }
-      :blank => {}
-      :refused(fault) => fail BadInput { message: report.bad_line_text(log.text(), line, fault) }
-    }
-  }
-
-  if replay.readings.is_empty() {
-    fail BadInput { message: report.no_weights_text(log.text()) }
-  }
-
-  replay
-}
-
 fn replay_log(plan_file: cli.File, set_name: Str, log: cli.FileOrDash) -> Answer {
   // The log is replayed with the plan's bands and scale, and the rules of the set that was named.
-  claim before read_log(source, bands, rules, scale) {
+  claim before read_log(source, bands, rules, scale, _) {
     source == log and any read_plan(file) returned written {
       file == plan_file
         and written.bands == bands
@@ -143,7 +89,7 @@ fn replay_log(plan_file: cli.File, set_name: Str, log: cli.FileOrDash) -> Answer
   }
 
   claim if succeeds {
-    any read_log(_, _, _, _) returned replay {
+    any read_log(_, _, _, _, _) returned replay {
       result.text == report.replay_text(replay) and result.is_bad_news == replay.is_stopped()
     }
   }
@@ -151,7 +97,12 @@ fn replay_log(plan_file: cli.File, set_name: Str, log: cli.FileOrDash) -> Answer
   Plan { bands, sets, scale, .. } = read_plan(plan_file)
   set = sets.first_where(set => set.name == set_name)
     else fail BadInput { message: report.unknown_set_text(set_name, sets) }
-  replay = read_log(log, bands, set.rules, scale)
+  replay = read_log(log, bands, set.rules, scale, (reading, step) => {
+    warn(report.off_scale_text(log.text(), reading, step))
+  }) catch BadLog(reason) {
+    fail BadInput { message: report.bad_log_text(log.text(), reason) }
+  }
+
   Answer { text: report.replay_text(replay), is_bad_news: replay.is_stopped() }
 }
 

@@ -8,6 +8,7 @@ import ./fraction { Fraction }
 import ./limit { Amount, Limit }
 import ./lines { run_together_message }
 import ./log_lines { LineFault }
+import ./log_reader { BadLog }
 import ./plan { Drift, Mistake, Plan, RuleSet }
 import ./replay { Reading, Replay }
 import ./scale { ScaleStep }
@@ -205,11 +206,12 @@ pub fn unknown_set_text(set_name: Str, sets: [RuleSet]) -> Text {
   "the plan has no set named {set_name}, only {names}"
 }
 
-pub fn bad_line_text(log: Str, line: Int, fault: LineFault) -> Text {
-  located(log, line, fault_text(fault))
+pub fn bad_log_text(log: Str, reason: BadLog) -> Text {
+  match reason {
+    :bad_line(line, fault) => located(log, line, fault_text(fault))
+    :no_weights => located(log, none, "the log has no weights")
+  }
 }
-
-pub fn no_weights_text(log: Str) -> Text { located(log, none, "the log has no weights") }
 
 table fault_text(fault: LineFault) -> Str {
   :unreadable       => "expected one weight, with at most 9 decimal places"

@@ -48,10 +48,10 @@ pub spec fn describes(rows: [Row], rules: [Rule], band_count: Int) -> Bool {
 }
 
 // Returns the chain that has a state for each combination of the rules' memories that can arise.
-// Returns none as soon as more than `max_states` have been found.
-pub fn build(rules: [Rule], band_count: Size, max_states: Size) -> Chain? {
+// Those are its histories, and it returns none as soon as it has found more than `max_histories`.
+pub fn build(rules: [Rule], band_count: Size, max_histories: Size) -> Chain? {
   claim if result is some(chain) { describes(chain.rows, rules, band_count) }
-  claim if result is some(chain) { chain.rows.size <= max_states }
+  claim if result is some(chain) { chain.rows.size <= max_histories }
 
   // A state is the number of each rule's memory.
   var memories = Memories(), states = Numbering<List<Int>>(), rows = List<Row>()
@@ -65,7 +65,7 @@ pub fn build(rules: [Rule], band_count: Size, max_states: Size) -> Chain? {
       is_row_of(rules, recalled(memories.lists, states.items), from, row) and row.size == band_count
     }
 
-    if states.items.size > max_states { return none }
+    if states.items.size > max_histories { return none }
     rows.push(explore(edit memories, edit states, rows.size, rules, band_count))
   }
 
@@ -108,12 +108,12 @@ fn explore(
   row
 }
 
-// Returns the smallest chain that stops on the same readings, by Moore's algorithm. Each round puts
-// states in one class if their rows lead to the same classes. Classes are numbered in the order of
-// their first states, so a round that changes no class changes no number.
+// Returns the smallest chain that stops on the same readings. `equivalent_states` finds the classes
+// of states to merge, and the loop confirms them, so the proof needn't trust how they were found.
 //
-// Starting from a single class, `2 of N` would take N rounds. Starting from the right classes, any
-// chain takes one, which confirms them, so the proof needn't trust how they were found.
+// Each round puts states in one class if their rows lead to the same classes, and the right classes
+// take just one round. Classes are numbered in the order of their first states, so a round that
+// changes no class changes no number.
 pub fn Chain.merged(self) -> Chain {
   claim every rules: [Rule], band_count: Int {
     if describes(@rows, rules, band_count) { describes(result.rows, rules, band_count) }
@@ -151,7 +151,7 @@ pub fn Chain.merged(self) -> Chain {
 // Returns each state's class. Every state begins in its own, and two classes are joined whenever
 // their rows lead to the same classes. That finds all the equivalent states, since rules forget:
 // once their windows have passed, the same readings have led any two states to the same one, or to
-// a stop.
+// a stop. Splitting one class, as Moore's algorithm does, would take N rounds for `2 of N`.
 fn equivalent_states(rows: [Row]) -> List<Int> {
   var class_of = List.filled_by(rows.size, state => Int(state))
   var members: List<List<Int>> = class_of.map(state => [state])

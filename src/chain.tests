@@ -55,15 +55,15 @@ test "a chain is built whole if it's within the limit, or else not at all" (draw
   for limit in [chain.rows.size, chain.rows.size + 1] { expect build(rules, 3, limit) == chain }
 }
 
-// The test fails if building the chain takes more than 2 KB for each state that it may have.
-fn count_states(rules: [Rule], max_states: Size) -> Size? {
-  limits = tasks.Limits { memory: 2048 * max_states }
-  tasks.isolated(limits: limits, () => build(rules, 3, max_states)?.rows.size)
+// The test fails if building the chain takes more than 2 KB for each history that it may have.
+fn count_histories(rules: [Rule], max_histories: Size) -> Size? {
+  limits = tasks.Limits { memory: 2048 * max_histories }
+  tasks.isolated(limits: limits, () => build(rules, 3, max_histories)?.rows.size)
 }
 
 test "a long run is built or refused in little memory" {
-  expect count_states([in_first_band(50_000, 50_000)], 50_000) == 50_000
-  expect count_states([in_first_band(50_001, 50_001)], 50_000) is none
+  expect count_histories([in_first_band(50_000, 50_000)], 50_000) == 50_000
+  expect count_histories([in_first_band(50_001, 50_001)], 50_000) is none
 }
 
 // The longest histories come where the other rules leave few ways to go on. Those that allow only
@@ -76,8 +76,8 @@ test "no rule makes a state take more than a little memory" (
   others = drawn.map(small => small.rule())
   for window in [1_000_000 + wide.misses, 2_000_000] {
     endless = Rule { ..wide.rule(), needed: 1_000_000, window }
-    for count in 0..=3 { _ = count_states(others[..count] + [endless], 2000) }
-    _ = count_states(alternating + [endless], 2000)
+    for count in 0..=3 { _ = count_histories(others[..count] + [endless], 2000) }
+    _ = count_histories(alternating + [endless], 2000)
   }
 }
 

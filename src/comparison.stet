@@ -25,17 +25,21 @@ pub type Comparison {
   pub readonly interval: Interval?,
   pub readonly recommended: Size?,
 }
-  claim every candidate in @candidates {
-    candidate.histories <= 200_000 and candidate.states <= 50_000
-  }
+  claim every candidate in @candidates { is_within_limits(candidate.histories, candidate.states) }
   // The recommended set is the best of all those that are listed.
   claim is_best(@recommended, @candidates.map(candidate => candidate.outlook), @limit.in_readings())
 
 // It's the merged chain that's solved, so its size is what can mean a long wait.
-pub const many_states = 2000
+pub const many_merged_states = 2000
 
 pub const max_histories = 200_000
-pub const max_states = 50_000  // After merging.
+pub const max_merged_states = 50_000
+
+// The claims give both limits as numerals, and the code gives them by name, so that a slip in a
+// constant fails a proof and doesn't change what's proved.
+spec fn is_within_limits(histories: Int, merged_states: Int) -> Bool {
+  histories <= 200_000 and merged_states <= 50_000
+}
 
 pub type TooLarge = histories(set_name: Text) | states(set_name: Text)
 
@@ -65,9 +69,8 @@ spec fn is_known_to_fit(set: RuleSet, bands: Int) -> Bool {
   any chain.build(rules, band_count, _) returned some(histories) {
     rules == set.rules
       and band_count == bands
-      and histories.rows.size <= 200_000
       and any Chain.merged(built) returned merged {
-        built == histories and merged.rows.size <= 50_000
+        built == histories and is_within_limits(histories.rows.size, merged.rows.size)
       }
   }
 }
@@ -107,8 +110,7 @@ pub fn compare(plan: Plan, on_large: fn(Str)) -> Comparison {
   for done, set in plan.sets {
     invariant candidates.size == done and every at, candidate in candidates {
       is_study_of(candidate, plan.sets[at], plan)
-        and candidate.histories <= max_histories
-        and candidate.states <= max_states
+        and is_within_limits(candidate.histories, candidate.states)
     }
 
     candidates.push(study(set, plan, () => on_large(set.name)))
@@ -139,7 +141,7 @@ fn chain_of(set: RuleSet, bands: [Band]) -> (Size, Chain) {
   histories =
     chain.build(set.rules, bands.size, max_histories) else fail TooLarge.histories(set.name)
   merged = histories.merged()
-  if merged.rows.size > max_states { fail TooLarge.states(set.name) }
+  if merged.rows.size > max_merged_states { fail TooLarge.states(set.name) }
   (histories.rows.size, merged)
 }
 
@@ -147,13 +149,11 @@ fn study(set: RuleSet, plan: Plan, on_large: fn()) -> Candidate {
   proved require is_valid(plan)
 
   claim if succeeds {
-    is_study_of(result, set, plan)
-      and result.histories <= max_histories
-      and result.states <= max_states
+    is_study_of(result, set, plan) and is_within_limits(result.histories, result.states)
   }
 
   (histories, merged) = chain_of(set, plan.bands)
-  if merged.rows.size >= many_states { on_large() }
+  if merged.rows.size >= many_merged_states { on_large() }
   (healthy, by_drift) = parallel.both_complete(
     () => average_readings(set.rules, merged, plan.healthy),
     () => parallel.map(plan.drifts, drift => {

@@ -6,12 +6,12 @@ import ./timing { Interval }
 // A number as a plan's limit gives it.
 pub type Amount = Decimal(9)
 
-pub type Readings = Amount where it >= 1
+pub type LimitInReadings = Amount where it >= 1
 pub type Hours = Amount where 0 < it <= 1_000_000
 
 // Hours are kept as they're written, since their readings needn't be a decimal: 1 hour at 7 minutes
 // is 60/7.
-pub type Limit = readings(Readings) | hours(Hours, Interval)
+pub type Limit = readings(LimitInReadings) | hours(Hours, Interval)
 
 const one: Amount = 1
 

@@ -1,18 +1,19 @@
 // Reads a plan from its text, a line at a time. README.md describes the format.
 import ./bands { Band, Top }
-import ./limit { Hours, Limit, Readings }
+import ./limit { Hours, Limit, LimitInReadings }
 import ./lines { has_inner_cr, is_run_together, run_together_message, without_comment }
 import ./parser/fillers { Fillers }
 import ./parser/forms { is_band_form, is_rule_form, is_well_formed }
 import ./parser/words {
-  check_new_name, look_up, parse_count, parse_hours, parse_interval, parse_readings, parse_weight,
+  check_new_name, look_up, parse_count, parse_hours, parse_interval, parse_limit_in_readings,
+  parse_weight,
 }
 import ./plan { Mistake, Plan, RuleSet, are_defined, are_usable, is_rising, is_valid, mistake }
 import ./rules { Rule }
 import ./timing { Interval }
 
 // The `every` line may come later, so hours keep their line until the whole plan has been read.
-type WrittenLimit = readings(Readings) | hours(Hours, line: Int)
+type WrittenLimit = readings(LimitInReadings) | hours(Hours, line: Int)
 
 // What the lines so far have said.
 type Draft {
@@ -140,7 +141,7 @@ fn Draft.add_set(edit self, name: Str, rule_names: [Str]) {
 
 fn Draft.set_limit(edit self, number: Str) {
   @check_no_limit()
-  @limit = :readings(parse_readings(number))
+  @limit = :readings(parse_limit_in_readings(number))
 }
 
 fn Draft.set_limit_in_hours(edit self, number: Str, line_number: Int) {

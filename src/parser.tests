@@ -122,7 +122,7 @@ test "an edge, a chance and the limit are each read as they're written" (
   edge: Weight,
   healthy: Chance,
   percent: PercentUnits,
-  limit: Readings,
+  limit: LimitInReadings,
 ) {
   text = """
     band low:  below {edge.text()}  healthy {healthy.text()}  drifting rest

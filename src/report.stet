@@ -3,7 +3,9 @@
 import unicode
 import ./average { Average }
 import ./bands { Chance, Weight }
-import ./comparison { Candidate, Comparison, TooLarge, many_states, max_histories, max_states }
+import ./comparison {
+  Candidate, Comparison, TooLarge, many_merged_states, max_histories, max_merged_states,
+}
 import ./fraction { Fraction }
 import ./limit { Amount, Limit }
 import ./lines { run_together_message }
@@ -178,7 +180,7 @@ pub fn replay_text(replay: Replay) -> Text {
 // A chain that's within the limits can take half an hour, and the user has to tell that from a
 // hang.
 pub fn long_wait_text(set_name: Str) -> Text {
-  count = many_states.with_commas()
+  count = many_merged_states.with_commas()
   "set {set_name} has {count} states or more after merging, so it may need much time and memory"
 }
 
@@ -195,7 +197,7 @@ pub fn mistake_text(file: Str, mistake: Mistake) -> Text {
 pub fn too_large_text(reason: TooLarge) -> Text {
   (set_name, limit) = match reason {
     :histories(name) => (name, "{max_histories.with_commas()} histories")
-    :states(name) => (name, "{max_states.with_commas()} states after merging")
+    :states(name) => (name, "{max_merged_states.with_commas()} states after merging")
   }
 
   "set {set_name} has more than {limit}, so it can't be compared"

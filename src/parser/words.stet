@@ -2,7 +2,7 @@
 import big { Integer }
 import system
 import ../bands { Chance, PositiveWeight, Proportion, Weight }
-import ../limit { Amount, Hours, Readings }
+import ../limit { Amount, Hours, LimitInReadings }
 import ../overall { Share }
 import ../plan { mistake }
 import ../timing { Interval }
@@ -57,14 +57,16 @@ pub fn parse_count(word: Str) -> Int {
   fail mistake("{word} isn't a number of readings, which is a whole number from 1 up")
 }
 
-pub fn parse_readings(word: Str) -> Readings {
-  read_readings(word) else fail mistake(
+pub fn parse_limit_in_readings(word: Str) -> LimitInReadings {
+  read_limit_in_readings(word) else fail mistake(
     "{word} isn't a limit: write an average number of readings, from 1 to 9 billion, or "
       + "`limit NUMBER hours`"
   )
 }
 
-fn read_readings(word: Str) -> Readings? { Readings.of(try Amount.read(word)) }
+fn read_limit_in_readings(word: Str) -> LimitInReadings? {
+  LimitInReadings.of(try Amount.read(word))
+}
 
 pub fn parse_hours(word: Str) -> Hours {
   read_hours(word) else fail mistake(

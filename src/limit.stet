@@ -15,6 +15,12 @@ pub type Limit = readings(LimitInReadings) | hours(Hours, Interval)
 
 const one: Amount = 1
 
+pub fn as_fraction(amount: Amount) -> Fraction {
+  require amount >= 0
+
+  Fraction(u64(amount.units), u64(one.units))
+}
+
 pub fn Limit.in_readings(self) -> Fraction {
   claim if self is :readings(count) {
     result.numerator.value() == count.units and result.denominator.value() == 1_000_000_000
@@ -26,7 +32,7 @@ pub fn Limit.in_readings(self) -> Fraction {
   }
 
   match self {
-    :readings(count) => Fraction(u64(count.units), u64(one.units))
+    :readings(count) => as_fraction(count)
     :hours(hours, interval) => Fraction(u64(hours.units * 60), u64(one.units * interval))
   }
 }

@@ -2,15 +2,14 @@
 // mistakes are worded elsewhere, where the parser finds them.
 import unicode
 import ./average { Average }
-import ./bands { Chance, Weight }
 import ./comparison {
   Candidate, Comparison, TooLarge, many_merged_states, max_histories, max_merged_states,
 }
-import ./fraction { Fraction }
-import ./limit { Amount, Limit }
+import ./limit { Limit }
 import ./lines { run_together_message }
 import ./log_lines { LineFault }
 import ./log_reader { BadLog }
+import ./numerals { Numeral, in_full }
 import ./plan { Drift, Mistake, Plan, RuleSet }
 import ./replay { Reading, Replay }
 import ./scale { ScaleStep }
@@ -62,34 +61,34 @@ pub fn comparison_text(comparison: Comparison) -> Text {
 
 // Returns a paragraph on the sets whose rows look as if they met the limit, or nothing.
 fn hidden_misses_text(comparison: Comparison) -> Text {
+  limit = printed_readings(comparison.limit)
   lines = comparison.candidates
-    .filter(candidate => is_hidden_miss(comparison, candidate))
+    .filter(candidate => is_hidden_miss(comparison, candidate, limit))
     .map(candidate => "{candidate.name} is just under the limit, though rounding hides it.\n")
   if lines.is_empty() { "" } else { "\n" + lines.join("") }
 }
 
-fn is_hidden_miss(comparison: Comparison, candidate: Candidate) -> Bool {
+fn is_hidden_miss(comparison: Comparison, candidate: Candidate, limit: Numeral) -> Bool {
   :finite(healthy) = candidate.outlook.healthy else return false
-  not comparison.meets_limit(candidate)
-    and not healthy.rounded().is_less_than(printed_readings(comparison.limit))
+  not comparison.meets_limit(candidate) and not healthy.rounded().is_less_than(limit.value)
 }
 
-// Returns the number of readings that `limit_text` prints.
-fn printed_readings(limit: Limit) -> Fraction {
+// A limit in hours is rounded, since its readings needn't be a decimal.
+fn printed_readings(limit: Limit) -> Numeral {
   match limit {
-    :readings(_) => limit.in_readings()
-    :hours(_, _) => limit.in_readings().rounded()
+    :readings(count) => Numeral.exact(count)
+    :hours(_, _) => Numeral.rounded(limit.in_readings())
   }
 }
 
 fn limit_text(limit: Limit) -> Text {
-  match limit {
-    :readings(count) => amount_text(count)
-    :hours(hours, _) => "{limit.in_readings().rounded_text()} ({amount_text(hours)} hours)"
+  readings = printed_readings(limit).text
+  if limit is :hours(hours, _) {
+    "{readings} ({Numeral.exact(hours).text} hours)"
+  } else {
+    readings
   }
 }
-
-fn amount_text(amount: Amount) -> Text { amount.text().without_trailing_zeros().with_commas() }
 
 fn verdict(comparison: Comparison) -> Text {
   claim match comparison.recommended {
@@ -135,17 +134,12 @@ pub fn chances_text(plan: Plan) -> Text {
   var rows: List<List<Text>> = [["Band"] + filler_titles(plan.drifts).map(title => title.heading)]
   for at, band in plan.bands {
     rows.push(
-      [band.name, chance_text(plan.healthy[at])]
-        + plan.drifts.map(drift => chance_text(drift.chances[at]))
+      [band.name, in_full(plan.healthy[at])] + plan.drifts.map(drift => in_full(drift.chances[at]))
     )
   }
 
   unicode.format_table(rows, [])
 }
-
-fn chance_text(chance: Chance) -> Text { chance.text().without_trailing_zeros() }
-
-fn weight_text(weight: Weight) -> Text { weight.text().without_trailing_zeros() }
 
 pub fn replay_text(replay: Replay) -> Text {
   // "No stop" is an all-clear, which can't be given unless a can was weighed.
@@ -168,7 +162,7 @@ pub fn replay_text(replay: Replay) -> Text {
   for rule in replay.fired() {
     text.add("  {rule.name} fired ({rule.needed} of {rule.window}):\n")
     for at in replay.pattern(rule) {
-      weight = weight_text(replay.readings[at].weight)
+      weight = in_full(replay.readings[at].weight)
       band = replay.bands[replay.history[at]].name
       text.add("    reading {(at + 1).with_commas()} weighs {weight} ({band})\n")
     }
@@ -185,8 +179,8 @@ pub fn long_wait_text(set_name: Str) -> Text {
 }
 
 pub fn off_scale_text(log: Str, reading: Reading, step: ScaleStep) -> Text {
-  message = "{weight_text(reading.weight)} isn't a multiple of the scale's step, "
-    + "{weight_text(step)}, so the plan's averages may not hold for this log"
+  message = "{in_full(reading.weight)} isn't a multiple of the scale's step, "
+    + "{in_full(step)}, so the plan's averages may not hold for this log"
   located(log, reading.line, message)
 }
 

@@ -1,7 +1,8 @@
 import big { Nat }
-import ./bands { Proportion }
+import ./bands { Chance, Proportion }
 import ./comparison { compare }
 import ./fraction { Fraction }
+import ./limit { Amount }
 import ./parser { parse }
 import ./plan { Plan }
 
@@ -87,12 +88,6 @@ test "a limit in hours is printed in rounded readings, and then in all its hours
   expect limit_text(:hours(1, 7)) == "8.57 (1 hours)"
   expect limit_text(:hours(1.000000001, 60)) == "1.00 (1.000000001 hours)"
   expect limit_text(:hours(1_000_000, 1)) == "60,000,000.00 (1,000,000 hours)"
-}
-
-test "a chance is printed in full, with no trailing zeros" (chance: Chance) {
-  text = chance_text(chance)
-  expect Proportion.read(text) == chance
-  expect text is "0" | "1" or (text.starts_with("0.") and not text.ends_with("0"))
 }
 
 fn printed_amount(word: Str) -> Amount {

@@ -1,6 +1,7 @@
 // Fillers whose chances a plan types at the end of each band's line.
 import big { Nat }
-import ../bands { Chance, Proportion }
+import ../bands { Chance }
+import ../numerals { in_full }
 import ../plan { Drift, mistake }
 import ./words { parse_chance }
 
@@ -49,8 +50,9 @@ fn Column.add(edit self, cell: Cell) {
   match cell {
     :given(chance) => {
       total = @total + chance
-      @total = Chance.of(total)
-        else fail mistake("the {@filler} chances so far add up to {plain(total)}, which is over 1")
+      @total = Chance.of(total) else fail mistake(
+        "the {@filler} chances so far add up to {in_full(total)}, which is over 1"
+      )
     }
     :rest => if @cells.has(:rest) { fail mistake("only one {@filler} chance can be `rest`") }
   }
@@ -70,7 +72,7 @@ fn Column.chances(self) -> List<Chance> {
 
   if @total != 1 and not @cells.has(:rest) {
     fail mistake(
-      "the {@filler} chances add up to {plain(@total)} and not 1. If that's from rounding, write "
+      "the {@filler} chances add up to {in_full(@total)} and not 1. If that's from rounding, write "
         + "`rest` for the largest"
     )
   }
@@ -94,5 +96,3 @@ proof fn rest_adds_up(cells: [Cell], chances: [Chance], rest: Int) {
     rest_adds_up(cells[..cells.size - 1], chances[..cells.size - 1], rest)
   }
 }
-
-fn plain(number: Proportion) -> Text { number.text().without_trailing_zeros() }

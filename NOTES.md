@@ -1,7 +1,8 @@
 # Notes
 
 ## Open questions about the spec
-None.
+- Does rule 8's "within seconds" apply to a plan with very many bands? With 1,000 of them, refusing
+  `2 of 200000` takes about half a minute. The rule is kept as it was written.
 
 ## Rules that must always hold
 1. Replaying a weight log stops at exactly the first reading that completes a pattern. Its readings
